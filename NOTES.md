@@ -1,0 +1,14 @@
+# Notes
+
+## Open questions
+- **Which overlap does an ambiguous seam use?** SPEC.md only says that it's flagged. We use the shortest, since a wrong guess then repeats items, where a longer one would drop them.
+- **Does an overlap that's too short to trust count as a possible one?** We say no. It isn't listed, and doesn't make a seam ambiguous, or the minimum would do nothing to quiet chance matches.
+- **Are ignored edges thrown away?** We say only where a neighbor overlaps them. A gap "loses nothing", so the edges on both sides of it are kept, and so are those at the two ends of the list.
+
+## Rules that must always hold
+1. Every batch, apart from its ignored edges, appears intact at its reported position.
+2. A seam with several possible overlaps is always flagged with all of them, and no overlap is reported that doesn't match or is too short to trust.
+3. A seam with no trusted overlap is marked as a possible gap and loses nothing.
+4. Every batch gets a position, and every seam a verdict that agrees with the positions on each side of it.
+5. When the true overlap is long enough to trust, no entry that I captured goes missing, even at an ambiguous seam.
+6. The list holds nothing but what I captured.
