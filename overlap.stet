@@ -1,0 +1,32 @@
+// Finds the ways in which the tail of one list matches the head of another.
+
+// Returns each count, from min_count up, for which the last items of `earlier` match as many first
+// items of `later`. The shortest comes first.
+//
+// Each count is tried item by item. A prefix table, as in Knuth-Morris-Pratt, would be faster on
+// long runs of repeats, but it infers matches that it hasn't tested. That goes wrong for a test
+// with a tolerance, where a can match b, and b match c, without a matching c.
+pub fn find_overlaps<T>(
+  earlier: [T],
+  later: [T],
+  min_count: Size,
+  same: pure fn(T, T) -> Bool,
+) -> List<Size> {
+  var counts = List<Size>()
+  for count in min_count..min(earlier.size, later.size) + 1 {
+    if overlaps_by(earlier, later, count, same) { counts.push(count) }
+  }
+
+  counts
+}
+
+fn overlaps_by<T>(earlier: [T], later: [T], count: Size, same: pure fn(T, T) -> Bool) -> Bool {
+  require count <= earlier.size and count <= later.size
+
+  start = earlier.size - count
+  for i in 0..count {
+    if not same(earlier[start + i], later[i]) { return false }
+  }
+
+  true
+}
