@@ -9,9 +9,11 @@
 pub fn find_overlaps<T>(
   earlier: [T],
   later: [T],
-  min_count: Size,
+  min_count: Int,
   same: pure fn(T, T) -> Bool,
 ) -> List<Size> {
+  require min_count >= 0
+
   var counts = List<Size>()
   for count in min_count..min(earlier.size, later.size) + 1 {
     if overlaps_by(earlier, later, count, same) { counts.push(count) }

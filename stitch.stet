@@ -1,3 +1,72 @@
 // Joins consecutive captures of one long list, by finding where each tail matches the next head.
 
 pub module
+
+import ./overlap { find_overlaps }
+
+// An overlap of no items would fit anywhere, so it's never trusted.
+pub type MinOverlap = Int where it >= 1
+
+pub data Options {
+  // The fewest items that have to match for an overlap to be trusted.
+  min_overlap: MinOverlap,
+}
+
+// The verdict on how a batch continues the one before. An overlap is a count of matched items.
+pub type Seam =
+  // There's one trusted overlap.
+  | joined(Size)
+  // There are several, listed from the shortest. That one was used, since a wrong guess then
+  // repeats items, where a longer one would drop them.
+  | ambiguous(List<Size>)
+  // There's none, so items may be missing here. The batch was put whole after the one before.
+  | possible_gap
+
+// The batches so far, as one list. Item j of batch i is at `items[positions[i] + j]`, and
+// `seams[i]` lies between batches i and i + 1.
+pub type Stitched<T: Owned> {
+  options: Options,
+  pub readonly items: List<T>,
+  pub readonly positions: List<Size>,
+  pub readonly seams: List<Seam>,
+}
+
+// Stitches batches that are given in order. `same` says whether two items are the same entry, and
+// is given the earlier one first.
+pub fn join<T: Owned + Copy>(
+  batches: [List<T>],
+  options: Options,
+  same: pure fn(T, T) -> Bool,
+) -> Stitched<T> {
+  var stitched = Stitched<T>.new(options)
+  for batch in batches { stitched.add(batch, same) }
+  stitched
+}
+
+// Starts with no batches, for a caller that adds each one as it arrives.
+pub fn Stitched.new(options: Options) -> Stitched<T> {
+  Stitched { options, items: [], positions: [], seams: [] }
+}
+
+// Adds the next batch, with its position and, unless it's the first, the verdict on its seam.
+pub fn Stitched.add<T: Owned + Copy>(edit self, batch: [T], same: pure fn(T, T) -> Bool) {
+  var shared = 0
+  if @positions.last() is some(previous) {
+    // The batch is compared with the copies that the list holds, and not with those that the
+    // previous batch came with. Otherwise a test with a tolerance could drift away from the list.
+    overlaps = find_overlaps(@items[previous..], batch, @options.min_overlap, same)
+    shared = overlaps.first() else 0
+    @seams.push(verdict(overlaps))
+  }
+
+  @positions.push(@items.size - shared)
+  @items.extend(batch[shared..])
+}
+
+fn verdict(take overlaps: List<Size>) -> Seam {
+  match overlaps.size {
+    0 => :possible_gap
+    1 => :joined(overlaps[0])
+    else => :ambiguous(overlaps)
+  }
+}

@@ -1,0 +1,78 @@
+// Stitches words letter by letter.
+fn join_words(words: [Str], options: Options) -> Stitched<u8> {
+  join(words.map(word => copy word.bytes), options, (a, b) => a == b)
+}
+
+test "batches that overlap by different amounts become one list" {
+  stitched = join_words(["abcde", "cdefg", "fghij"], Options { min_overlap: 2 })
+  expect stitched.items == "abcdefghij".bytes
+  expect stitched.positions == [0, 2, 5]
+  expect stitched.seams == [:joined(3), :joined(2)]
+}
+
+test "no batches give an empty list, and one batch has no seam" {
+  nothing = join_words([], Options { min_overlap: 1 })
+  expect nothing.items.is_empty() and nothing.positions.is_empty() and nothing.seams.is_empty()
+
+  one = join_words(["abc"], Options { min_overlap: 1 })
+  expect one.items == "abc".bytes and one.positions == [0] and one.seams.is_empty()
+}
+
+test "a poll with nothing new adds nothing" {
+  stitched = join_words(["abc", "abc", "bc"], Options { min_overlap: 2 })
+  expect stitched.items == "abc".bytes
+  expect stitched.positions == [0, 0, 1]
+  expect stitched.seams == [:joined(3), :joined(2)]
+}
+
+test "an ambiguous seam lists every trusted overlap, and uses the shortest" {
+  stitched = join_words(["xababab", "abababy"], Options { min_overlap: 3 })
+  expect stitched.items == "xababababy".bytes
+  expect stitched.positions == [0, 3]
+  expect stitched.seams == [:ambiguous([4, 6])]
+}
+
+test "an overlap that's too short to trust is a possible gap, and both batches are kept" {
+  stitched = join_words(["abcd", "cdef"], Options { min_overlap: 3 })
+  expect stitched.items == "abcdcdef".bytes
+  expect stitched.positions == [0, 4]
+  expect stitched.seams == [:possible_gap]
+}
+
+test "the largest minimum trusts nothing" {
+  stitched = join_words(["ab", "ab"], Options { min_overlap: Int.max_value() })
+  expect stitched.seams == [:possible_gap]
+}
+
+test "an overlap never reaches back past the batch before" {
+  stitched = join_words(["abc", "cd", "bcde"], Options { min_overlap: 1 })
+  expect stitched.items == "abcdbcde".bytes
+  expect stitched.seams == [:joined(1), :possible_gap]
+}
+
+test "an empty batch has a position, and a possible gap on each side" {
+  stitched = join_words(["abc", "", "bcd"], Options { min_overlap: 1 })
+  expect stitched.items == "abcbcd".bytes
+  expect stitched.positions == [0, 3, 3]
+  expect stitched.seams == [:possible_gap, :possible_gap]
+}
+
+data Post { words: Text, likes: Int }
+
+test "the caller's test decides what's the same, and the first copy is kept" {
+  var feed = Stitched<Post>.new(Options { min_overlap: 1 })
+  feed.add([Post { words: "hi", likes: 0 }], (a, b) => a.words == b.words)
+  feed.add(
+    [Post { words: "hi", likes: 7 }, Post { words: "bye", likes: 1 }],
+    (a, b) => a.words == b.words,
+  )
+
+  expect feed.items == [Post { words: "hi", likes: 0 }, Post { words: "bye", likes: 1 }]
+  expect feed.seams == [:joined(1)]
+}
+
+test "readings that drift aren't matched to a copy that's too far from them" {
+  stitched = join<Int>([[10], [11], [12]], Options { min_overlap: 1 }, (a, b) => (a - b).abs() <= 1)
+  expect stitched.items == [10, 12]
+  expect stitched.seams == [:joined(1), :possible_gap]
+}
