@@ -10,6 +10,10 @@ pub type MinOverlap = Int where it >= 1
 pub data Options {
   // The fewest items that have to match for an overlap to be trusted.
   min_overlap: MinOverlap,
+  // How many items at the start and at the end of each batch are unreliable. They're never
+  // compared, so they don't count toward an overlap.
+  ignored_head: Size = 0,
+  ignored_tail: Size = 0,
 }
 
 // The verdict on how a batch continues the one before. An overlap is a count of matched items.
@@ -48,19 +52,31 @@ pub fn Stitched.new(options: Options) -> Stitched<T> {
   Stitched { options, items: [], positions: [], seams: [] }
 }
 
-// Adds the next batch, with its position and, unless it's the first, the verdict on its seam.
+// Adds the next batch, with its position and, unless it's the first, the verdict on its seam. If
+// the batch overlaps the one before, its items replace that one's ignored tail.
 pub fn Stitched.add<T: Owned + Copy>(edit self, batch: [T], same: pure fn(T, T) -> Bool) {
-  var shared = 0
+  var covered = 0  // How many of the batch's first items the list already has a place for.
   if @positions.last() is some(previous) {
     // The batch is compared with the copies that the list holds, and not with those that the
     // previous batch came with. Otherwise a test with a tolerance could drift away from the list.
-    overlaps = find_overlaps(@items[previous..], batch, @options.min_overlap, same)
-    shared = overlaps.first() else 0
+    earlier = without_edges(@items[previous..], @options)
+    overlaps = find_overlaps(earlier, without_edges(batch, @options), @options.min_overlap, same)
+    if overlaps.first() is some(shortest) {
+      @items.truncate(@items.size - @options.ignored_tail)
+      covered = @options.ignored_head + shortest
+    }
+
     @seams.push(verdict(overlaps))
   }
 
-  @positions.push(@items.size - shared)
-  @items.extend(batch[shared..])
+  @positions.push(@items.size - covered)
+  @items.extend(batch[covered..])
+}
+
+// Returns a batch's reliable items. One that's too short for both of its edges has none.
+fn without_edges<T>(batch: [T], options: Options) -> [T] {
+  end = batch.size - options.ignored_tail
+  if options.ignored_head <= end { batch[options.ignored_head..end] } else { batch[..0] }
 }
 
 fn verdict(take overlaps: List<Size>) -> Seam {

@@ -76,3 +76,47 @@ test "readings that drift aren't matched to a copy that's too far from them" {
   expect stitched.items == [10, 12]
   expect stitched.seams == [:joined(1), :possible_gap]
 }
+
+const one_at_each_edge = Options { min_overlap: 2, ignored_head: 1, ignored_tail: 1 }
+
+test "where batches overlap, their ignored edges give way to reliable items" {
+  stitched = join_words(["<bcde?", "?defgh?", "?ghij>"], one_at_each_edge)
+  expect stitched.items == "<bcdefghij>".bytes
+  expect stitched.positions == [0, 2, 5]
+  expect stitched.seams == [:joined(2), :joined(2)]
+}
+
+test "the head and the tail are ignored separately" {
+  heads = join_words(["abcd", "??cdef"], Options { min_overlap: 2, ignored_head: 2 })
+  expect heads.items == "abcdef".bytes and heads.positions == [0, 0]
+
+  tails = join_words(["abcd??", "cdefgh"], Options { min_overlap: 2, ignored_tail: 2 })
+  expect tails.items == "abcdefgh".bytes and tails.positions == [0, 2]
+}
+
+test "ignored items don't count toward an overlap, even if they match" {
+  expect join_words(["abcde", "cdefg"], one_at_each_edge).seams == [:possible_gap]
+}
+
+test "a possible gap keeps the edges on both sides of it" {
+  stitched = join_words(["<abc?", "?bcd1", "2wxy?", "?xyz>"], one_at_each_edge)
+  expect stitched.items == "<abcd12wxyz>".bytes
+  expect stitched.positions == [0, 1, 6, 7]
+  expect stitched.seams == [:joined(2), :possible_gap, :joined(2)]
+}
+
+test "a poll with nothing new still brings the latest tail" {
+  expect join_words(["<ab1", "?ab2"], one_at_each_edge).items == "<ab2".bytes
+}
+
+test "a batch that's all edges is kept whole, between two possible gaps" {
+  edges = each("1", "12")
+  stitched = join_words(["<ab>", edges, "<ab>"], one_at_each_edge)
+  expect stitched.items == "<ab>{edges}<ab>".bytes
+  expect stitched.seams == [:possible_gap, :possible_gap]
+}
+
+test "the largest edges leave nothing to compare" {
+  options = Options { min_overlap: 1, ignored_head: 1 << 56, ignored_tail: 1 << 56 }
+  expect join_words(["ab", "ab"], options).items == "abab".bytes
+}
