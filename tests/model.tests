@@ -1,0 +1,132 @@
+// Compares the package with a plain version that's written from SPEC.md. That one slides whole
+// batches along each other, and shares no code with the package.
+import stitch { Options, Seam }
+
+// Only the letter is compared, so the tags show which copy of an item was kept.
+data Item { letter: Int, batch: Int, index: Int }
+data Answer { items: List<Item>, positions: List<Int>, seams: List<Seam> }
+
+fn is_reliable(batch: [Item], index: Int, options: Options) -> Bool {
+  options.ignored_head <= index < batch.size - options.ignored_tail
+}
+
+// Returns how many reliable items face each other when `later` starts at this offset in `earlier`,
+// or none if some of them differ.
+fn matched_at(earlier: [Item], later: [Item], offset: Int, options: Options) -> Int? {
+  var matched = 0
+  for index, item in later {
+    if is_reliable(later, index, options) and is_reliable(earlier, offset + index, options) {
+      if earlier[offset + index].letter != item.letter { return none }
+      matched += 1
+    }
+  }
+
+  matched
+}
+
+// Returns the offset and the matched count of each way to continue `earlier`, the latest first.
+fn continuations(earlier: [Item], later: [Item], options: Options) -> List<(Int, Size)> {
+  var found = List<(Int, Size)>()
+  for offset in reverse 0..earlier.size {
+    if offset + later.size < earlier.size { continue }
+    matched = matched_at(earlier, later, offset, options) else continue
+    if matched >= options.min_overlap { found.push((offset, matched)) }
+  }
+
+  found
+}
+
+// Each place in the list shows the first reliable item that covers it. If there's none, it shows
+// an ignored head before an ignored tail, the earliest of the heads and the latest of the tails.
+fn paint(batches: [List<Item>], positions: [Int], options: Options) -> List<Item> {
+  var places = Map<Int, Item>()
+  for i, batch in batches {
+    for j, item in batch { places[positions[i] + j] = item }
+  }
+
+  for i, batch in reverse batches {
+    for j, item in batch.first_items(options.ignored_head) { places[positions[i] + j] = item }
+  }
+
+  for i, batch in reverse batches {
+    for j, item in batch {
+      if is_reliable(batch, j, options) { places[positions[i] + j] = item }
+    }
+  }
+
+  List.filled_by(places.size, at => places.get(at) else panic("the batches leave a hole"))
+}
+
+fn plain_join(batches: [List<Item>], options: Options) -> Answer {
+  var positions = List<Int>(), seams = List<Seam>()
+  if not batches.is_empty() { positions.push(0) }
+  for i in 1..batches.size {
+    found = continuations(batches[i - 1], batches[i], options)
+    positions.push(positions[i - 1] + (found.first()?.0 else batches[i - 1].size))
+    seams.push(match found {
+      [] => :possible_gap
+      [only] => :joined(only.1)
+      else => :ambiguous(found.map(way => way.1))
+    })
+  }
+
+  Answer { items: paint(batches, positions, options), positions, seams }
+}
+
+fn expect_agreement(letters: [List<Int>], options: Options) {
+  batches = List.filled_by(letters.size, batch => {
+    List.filled_by(letters[batch].size, index => Item {
+      letter: letters[batch][index],
+      batch,
+      index,
+    })
+  })
+
+  stitched = stitch.join(batches, options, (a, b) => a.letter == b.letter)
+  expected = plain_join(batches, options)
+  expect stitched.seams == expected.seams
+  expect stitched.positions.map(position => Int(position)) == expected.positions
+  expect stitched.items == expected.items
+}
+
+// Returns every list of up to this many 0s and 1s.
+fn binary_words(longest: Int) -> List<List<Int>> {
+  var words = List<List<Int>>()
+  for size in 0..=longest {
+    for bits in 0..(1 << size) { words.push(List.filled_by(size, i => (bits >> i) & 1)) }
+  }
+
+  words
+}
+
+test "every pair of short batches agrees with the plain version" {
+  options = Options { min_overlap: each(1, 2), ignored_head: each(0..3), ignored_tail: each(0..3) }
+  words = binary_words(5)
+  for first in words {
+    for second in words { expect_agreement([first, second], options) }
+  }
+}
+
+test "every three very short batches agree with the plain version" {
+  options = Options { min_overlap: 1, ignored_head: each(0, 1), ignored_tail: each(0, 1) }
+  words = binary_words(3)
+  for first in words {
+    for second in words {
+      for third in words { expect_agreement([first, second, third], options) }
+    }
+  }
+}
+
+// With only two letters, batches often overlap, and often in several ways.
+type Letter = Int where 0 <= it <= 1
+type Few = Int where 0 <= it <= 2
+
+test "many batches agree with the plain version" (
+  batches: List<List<Letter>>,
+  extra: Few,
+  ignored_head: Few,
+  ignored_tail: Few,
+) {
+  options = Options { min_overlap: 1 + extra, ignored_head, ignored_tail }
+  expect_agreement(batches.map(batch => batch.map(letter => Int(letter))), options)
+}
