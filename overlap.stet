@@ -14,6 +14,14 @@ pub fn find_overlaps<T>(
 ) -> List<Size> {
   require min_count >= 0
 
+  claim every count: Size {
+    result.has(count) == (count >= min_count and is_overlap(earlier, later, count, same))
+  }
+
+  claim every i in 0..result.size {
+    every j in 0..i { result[j] < result[i] }
+  }
+
   var counts = List<Size>()
   for count in min_count..min(earlier.size, later.size) + 1 {
     if overlaps_by(earlier, later, count, same) { counts.push(count) }
@@ -25,10 +33,22 @@ pub fn find_overlaps<T>(
 fn overlaps_by<T>(earlier: [T], later: [T], count: Size, same: pure fn(T, T) -> Bool) -> Bool {
   require count <= earlier.size and count <= later.size
 
+  claim result == is_overlap(earlier, later, count, same)
+
   start = earlier.size - count
   for i in 0..count {
     if not same(earlier[start + i], later[i]) { return false }
   }
 
   true
+}
+
+pub spec fn is_overlap<T: Exact>(
+  earlier: [T],
+  later: [T],
+  count: Int,
+  same: pure fn(T, T) -> Bool,
+) -> Bool {
+  0 <= count <= min(earlier.size, later.size)
+    and every i in 0..count { same(earlier[earlier.size - count + i], later[i]) }
 }
