@@ -34,6 +34,8 @@ pub type Stitched<T: Owned> {
   pub readonly positions: List<Size>,
   pub readonly seams: List<Seam>,
 }
+  claim @seams.size == max(@positions.size - 1, 0)
+  claim if @positions.last() is some(last) { last <= @items.size } else { @items.is_empty() }
 
 // Stitches batches that are given in order. `same` says whether two items are the same entry, and
 // is given the earlier one first.
@@ -55,6 +57,24 @@ pub fn Stitched.new(options: Options) -> Stitched<T> {
 // Adds the next batch, with its position and, unless it's the first, the verdict on its seam. If
 // the batch overlaps the one before, its items replace that one's ignored tail.
 pub fn Stitched.add<T: Owned + Copy>(edit self, batch: [T], same: pure fn(T, T) -> Bool) {
+  claim @options == old @options
+  claim @positions.size == old @positions.size + 1 and (old @positions).is_prefix_of(@positions)
+  claim @positions[@positions.size - 1] + batch.size == @items.size
+  claim (old @seams).is_prefix_of(@seams)
+  claim if (old @positions).last() is some(previous) {
+    is_right_verdict(@seams[@seams.size - 1], (old @items)[previous..], batch, @options, same)
+  }
+
+  claim if @seams.last() is some(seam) and seam is not :possible_gap {
+    identical(
+      @items,
+      (old @items)[..old @items.size - @options.ignored_tail]
+        + batch[@options.ignored_head + seam.overlaps()[0]..],
+    )
+  } else {
+    identical(@items, old @items + batch)
+  }
+
   var covered = 0  // How many of the batch's first items the list already has a place for.
   if @positions.last() is some(previous) {
     // The batch is compared with the copies that the list holds, and not with those that the
@@ -85,4 +105,52 @@ fn verdict(take overlaps: List<Size>) -> Seam {
     1 => :joined(overlaps[0])
     else => :ambiguous(overlaps)
   }
+}
+
+// The claims above are written in these terms, which are never compiled.
+
+// The overlaps that a verdict reports.
+pub spec fn Seam.overlaps(self) -> [Size] {
+  match self {
+    :joined(only) => [only]
+    :ambiguous(several) => several
+    :possible_gap => []
+  }
+}
+
+// Whether the last `count` reliable items of one batch match the first `count` of the next, and
+// that's enough to trust.
+pub spec fn is_trusted_overlap<T: Exact>(
+  earlier: [T],
+  later: [T],
+  count: Int,
+  options: Options,
+  same: pure fn(T, T) -> Bool,
+) -> Bool {
+  head = options.ignored_head
+  tail = options.ignored_tail
+  count >= options.min_overlap
+    and head + count + tail <= min(earlier.size, later.size)
+    and every i in 0..count {
+      same(earlier[earlier.size - tail - count + i], later[head + i])
+    }
+}
+
+// Whether a verdict reports just the trusted overlaps, once each and from the shortest, and is only
+// ambiguous if there are several.
+pub spec fn is_right_verdict<T: Exact>(
+  seam: Seam,
+  earlier: [T],
+  later: [T],
+  options: Options,
+  same: pure fn(T, T) -> Bool,
+) -> Bool {
+  overlaps = seam.overlaps()
+  (seam is :ambiguous(_)) == (overlaps.size > 1)
+    and (every i in 0..overlaps.size {
+      every j in 0..i { overlaps[j] < overlaps[i] }
+    })
+    and every count: Size {
+      overlaps.has(count) == is_trusted_overlap(earlier, later, count, options, same)
+    }
 }
