@@ -44,8 +44,29 @@ pub fn join<T: Owned + Copy>(
   options: Options,
   same: pure fn(T, T) -> Bool,
 ) -> Stitched<T> {
+  claim result.positions.size == batches.size
+  claim every i, batch in batches {
+    is_intact_at(result.items, result.positions[i], batch, options, same)
+  }
+
   var stitched = Stitched<T>.new(options)
-  for batch in batches { stitched.add(batch, same) }
+  for done, batch in batches {
+    invariant stitched.options == options and stitched.positions.size == done
+    invariant if done > 0 {
+      stitched.positions[done - 1] + batches[done - 1].size == stitched.items.size
+    }
+
+    invariant every i in 0..done {
+      stitched.positions[i] + batches[i].size <= stitched.items.size
+    }
+
+    invariant every i in 0..done {
+      is_intact_at(stitched.items, stitched.positions[i], batches[i], options, same)
+    }
+
+    stitched.add(batch, same)
+  }
+
   stitched
 }
 
@@ -152,5 +173,20 @@ pub spec fn is_right_verdict<T: Exact>(
     })
     and every count: Size {
       overlaps.has(count) == is_trusted_overlap(earlier, later, count, options, same)
+    }
+}
+
+// Whether the list has room for a batch at this position, and holds each of its reliable items
+// there, or else an earlier item that's the same.
+pub spec fn is_intact_at<T: Exact>(
+  items: [T],
+  position: Int,
+  batch: [T],
+  options: Options,
+  same: pure fn(T, T) -> Bool,
+) -> Bool {
+  0 <= position <= items.size - batch.size
+    and every j in options.ignored_head..batch.size - options.ignored_tail {
+      identical(items[position + j], batch[j]) or same(items[position + j], batch[j])
     }
 }
