@@ -44,10 +44,15 @@ pub fn join<T: Owned + Copy>(
   options: Options,
   same: pure fn(T, T) -> Bool,
 ) -> Stitched<T> {
-  claim result.positions.size == batches.size
+  claim result.options == options and result.positions.size == batches.size
   claim every i, batch in batches {
     is_intact_at(result.items, result.positions[i], batch, options, same)
   }
+
+  claim result.has_right_verdicts(batches, same)
+  claim result.is_laid_out_by_verdicts(batches)
+  claim result.keeps_unjoined_edges(batches)
+  claim result.holds_only_captured_items(batches)
 
   var stitched = Stitched<T>.new(options)
   for done, batch in batches {
@@ -63,6 +68,12 @@ pub fn join<T: Owned + Copy>(
     invariant every i in 0..done {
       is_intact_at(stitched.items, stitched.positions[i], batches[i], options, same)
     }
+
+    invariant every i in 0..done { stitched.positions[i] <= stitched.positions[done - 1] }
+    invariant stitched.has_right_verdicts(batches[..done], same)
+    invariant stitched.is_laid_out_by_verdicts(batches[..done])
+    invariant stitched.keeps_unjoined_edges(batches[..done])
+    invariant stitched.holds_only_captured_items(batches[..done])
 
     stitched.add(batch, same)
   }
@@ -189,4 +200,57 @@ pub spec fn is_intact_at<T: Exact>(
     and every j in options.ignored_head..batch.size - options.ignored_tail {
       identical(items[position + j], batch[j]) or same(items[position + j], batch[j])
     }
+}
+
+// Whether each seam's verdict is right for the batch after it, and for the batch before it as that
+// stands in the list.
+pub spec fn Stitched.has_right_verdicts(
+  self,
+  batches: [List<T>],
+  same: pure fn(T, T) -> Bool,
+) -> Bool {
+  @positions.size == batches.size and every i, seam in @seams {
+    end = @positions[i] + batches[i].size
+    end <= @items.size
+      and is_right_verdict(seam, @items[@positions[i]..end], batches[i + 1], @options, same)
+  }
+}
+
+// Whether the batches run from one end of the list to the other, and each shares with the one
+// before just the shortest reported overlap and the edges around it, or nothing at a possible gap.
+pub spec fn Stitched.is_laid_out_by_verdicts(self, batches: [List<T>]) -> Bool {
+  last = batches.size - 1
+  @positions.size == batches.size
+    and (last < 0 or @positions[0] == 0 and @positions[last] + batches[last].size == @items.size)
+    and every i, seam in @seams {
+      shared = @positions[i] + batches[i].size - @positions[i + 1]
+      match seam.overlaps().first() {
+        some(shortest) => shared == @options.ignored_head + shortest + @options.ignored_tail
+        none => shared == 0
+      }
+    }
+}
+
+// Whether the ignored edges are in the list beside each possible gap, and at the list's two ends.
+pub spec fn Stitched.keeps_unjoined_edges(self, batches: [List<T>]) -> Bool {
+  @positions.size == batches.size and every i, batch in batches {
+    is_first_of_run = i == 0 or @seams[i - 1] is :possible_gap
+    is_last_of_run = i == batches.size - 1 or @seams[i] is :possible_gap
+    @positions[i] + batch.size <= @items.size and every j in 0..batch.size {
+      if (is_first_of_run and j < @options.ignored_head)
+          or (is_last_of_run and j >= batch.size - @options.ignored_tail) {
+        identical(@items[@positions[i] + j], batch[j])
+      }
+    }
+  }
+}
+
+// Whether each item of the list came from a batch that covers its place.
+pub spec fn Stitched.holds_only_captured_items(self, batches: [List<T>]) -> Bool {
+  @positions.size == batches.size and every at in 0..@items.size {
+    any i in 0..batches.size {
+      0 <= at - @positions[i] < batches[i].size
+        and identical(@items[at], batches[i][at - @positions[i]])
+    }
+  }
 }
