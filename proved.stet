@@ -10,3 +10,51 @@ pub fn join_by_any_test(
 ) -> Stitched<Int> {
   stitch.join(batches, options, (a, b) => matching.has((a, b)))
 }
+
+// With plain equality, each verdict is right for the two batches just as the caller gave them.
+pub fn join_by_equality(batches: [List<Int>], options: Options) -> Stitched<Int> {
+  claim result.seams.size == max(batches.size - 1, 0)
+  claim every i, seam in result.seams {
+    stitch.is_right_verdict(seam, batches[i], batches[i + 1], options, is_equal)
+  }
+
+  stitch.join(batches, options, is_equal)
+}
+
+fn is_equal(a: Int, b: Int) -> Bool { a == b }
+
+// The harm that must never happen is that a wrong guess swallows entries. Suppose that the batches
+// were cut from one feed at `starts`. Wherever two of them truly overlap by enough to trust, that
+// overlap is reported, and they're never put closer together than they were in the feed.
+pub fn join_polls(
+  feed: [Int],
+  starts: [Size],
+  batches: [List<Int>],
+  options: Options,
+) -> Stitched<Int> {
+  claim if are_cut_from(feed, starts, batches, options) {
+    every i, seam in result.seams {
+      true_step = starts[i + 1] - starts[i]
+      shared = batches[i].size - true_step
+      true_overlap = shared - options.ignored_head - options.ignored_tail
+      step = result.positions[i + 1] - result.positions[i]
+      if true_step >= 0 and shared <= batches[i + 1].size and true_overlap >= options.min_overlap {
+        seam.overlaps().has(true_overlap)
+          and step >= true_step
+          and if seam is :joined(_) { step == true_step }
+      }
+    }
+  }
+
+  stitch.join(batches, options, is_equal)
+}
+
+// Whether each batch's reliable items are those of the feed from its start. Edges can be anything.
+spec fn are_cut_from(feed: [Int], starts: [Size], batches: [List<Int>], options: Options) -> Bool {
+  starts.size == batches.size and every i, batch in batches {
+    starts[i] + batch.size <= feed.size
+      and every j in options.ignored_head..batch.size - options.ignored_tail {
+        batch[j] == feed[starts[i] + j]
+      }
+  }
+}
