@@ -14,6 +14,7 @@ pub fn find_overlaps<T>(
 ) -> List<Size> {
   require min_count >= 0
 
+  claim every count in result { min_count <= count <= min(earlier.size, later.size) }
   claim every count: Size {
     result.has(count) == (count >= min_count and is_overlap(earlier, later, count, same))
   }

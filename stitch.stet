@@ -2,6 +2,8 @@
 
 pub module
 
+must not panic
+
 import ./overlap { find_overlaps }
 
 // An overlap of no items would fit anywhere, so it's never trusted.
@@ -33,9 +35,9 @@ pub type Stitched<T: Owned> {
   pub readonly items: List<T>,
   pub readonly positions: List<Size>,
   pub readonly seams: List<Seam>,
-}
+} where positions.is_empty() or positions[positions.size - 1] <= items.size
   claim @seams.size == max(@positions.size - 1, 0)
-  claim if @positions.last() is some(last) { last <= @items.size } else { @items.is_empty() }
+  claim if @positions.is_empty() { @items.is_empty() }
 
 // Stitches batches that are given in order. `same` says whether two items are the same entry, and
 // is given the earlier one first.
@@ -44,6 +46,7 @@ pub fn join<T: Owned + Copy>(
   options: Options,
   same: pure fn(T, T) -> Bool,
 ) -> Stitched<T> {
+  claim terminates
   claim result.options == options and result.positions.size == batches.size
   claim every i, batch in batches {
     is_intact_at(result.items, result.positions[i], batch, options, same)
