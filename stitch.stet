@@ -28,6 +28,16 @@ pub type Seam =
   // There's none, so items may be missing here. The batch was put whole after the one before.
   | possible_gap
 
+Seam is Shown {
+  fn text(self) -> Text {
+    match self {
+      :joined(overlap) => "joined (overlap {overlap})"
+      :ambiguous(overlaps) => "ambiguous (overlaps {overlaps})"
+      :possible_gap => "possible gap"
+    }
+  }
+}
+
 // The batches so far, as one list. Item j of batch i is at `items[positions[i] + j]`, and
 // `seams[i]` lies between batches i and i + 1.
 pub type Stitched<T: Owned> {

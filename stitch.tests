@@ -120,3 +120,9 @@ test "the largest edges leave nothing to compare" {
   options = Options { min_overlap: 1, ignored_head: 1 << 56, ignored_tail: 1 << 56 }
   expect join_words(["ab", "ab"], options).items == "abab".bytes
 }
+
+test "a verdict can be printed" {
+  expect "{Seam.joined(3)}" == "joined (overlap 3)"
+  expect "{Seam.ambiguous([2, 4])}" == "ambiguous (overlaps [2, 4])"
+  expect "{Seam.possible_gap}" == "possible gap"
+}
