@@ -109,6 +109,34 @@ test "a poll with nothing new still brings the latest tail" {
   expect join_words(["<ab1", "?ab2"], one_at_each_edge).items == "<ab2".bytes
 }
 
+test "a tolerance applies to the reliable items, and the first copy of each is kept" {
+  batches: List<List<Int>> = [[-1, 10, 20, 30, -2], [-3, 21, 29, 40, -4], [-5, 30, 41, 50, -6]]
+  stitched = join(batches, one_at_each_edge, (a, b) => (a - b).abs() <= 1)
+  expect stitched.items == [-1, 10, 20, 30, 40, 50, -6]
+  expect stitched.positions == [0, 1, 2]
+  expect stitched.seams == [:joined(2), :joined(2)]
+}
+
+test "a one-way test is given the earlier of two reliable items first" {
+  short: List<Text> = ["<", "a", "b", "?"]
+  long: List<Text> = ["?", "a1", "b1", ">"]
+  grown = join([short, long], one_at_each_edge, (a, b) => b.starts_with(a))
+  expect grown.items == ["<", "a", "b", ">"] and grown.seams == [:joined(2)]
+
+  shrunk = join([long, short], one_at_each_edge, (a, b) => b.starts_with(a))
+  expect shrunk.items == long + short and shrunk.seams == [:possible_gap]
+}
+
+test "the equality test is never given an ignored edge" {
+  batches: List<List<Int>> = [[-1, 1, 1, 1, -1], [-1, 1, 1, 2, -1], [-1, -1], [-1, 1, 2, -1]]
+  stitched = join(batches, one_at_each_edge, (a, b) => {
+    if a < 0 or b < 0 { panic("an edge was compared") }
+    a == b
+  })
+
+  expect stitched.seams == [:joined(2), :possible_gap, :possible_gap]
+}
+
 test "a batch that's all edges is kept whole, between two possible gaps" {
   edges = each("1", "12")
   stitched = join_words(["<ab>", edges, "<ab>"], one_at_each_edge)

@@ -1,10 +1,22 @@
 // Compares the package with a plain version that's written from SPEC.md. That one slides whole
 // batches along each other, and shares no code with the package.
+import random
 import stitch { Options, Seam }
 
 // Only the letter is compared, so the tags show which copy of an item was kept.
 data Item { letter: Int, batch: Int, index: Int }
 data Answer { items: List<Item>, positions: List<Int>, seams: List<Seam> }
+
+// An equality test on the letters 0 to 2, with a bit for each pair, so that any test can be tried.
+type Matching = Int where 0 <= it < 512
+
+const equal: Matching = 0b100_010_001
+const within_one: Matching = 0b110_111_011
+const at_most: Matching = 0b100_110_111  // The earlier letter is no greater than the later.
+
+fn matches(matching: Matching, earlier: Item, later: Item) -> Bool {
+  ((matching >> (3 * earlier.letter + later.letter)) & 1) == 1
+}
 
 fn is_reliable(batch: [Item], index: Int, options: Options) -> Bool {
   options.ignored_head <= index < batch.size - options.ignored_tail
@@ -12,11 +24,17 @@ fn is_reliable(batch: [Item], index: Int, options: Options) -> Bool {
 
 // Returns how many reliable items face each other when `later` starts at this offset in `earlier`,
 // or none if some of them differ.
-fn matched_at(earlier: [Item], later: [Item], offset: Int, options: Options) -> Int? {
+fn matched_at(
+  earlier: [Item],
+  later: [Item],
+  offset: Int,
+  options: Options,
+  matching: Matching,
+) -> Int? {
   var matched = 0
   for index, item in later {
     if is_reliable(later, index, options) and is_reliable(earlier, offset + index, options) {
-      if earlier[offset + index].letter != item.letter { return none }
+      if not matches(matching, earlier[offset + index], item) { return none }
       matched += 1
     }
   }
@@ -25,11 +43,16 @@ fn matched_at(earlier: [Item], later: [Item], offset: Int, options: Options) -> 
 }
 
 // Returns the offset and the matched count of each way to continue `earlier`, the latest first.
-fn continuations(earlier: [Item], later: [Item], options: Options) -> List<(Int, Size)> {
+fn continuations(
+  earlier: [Item],
+  later: [Item],
+  options: Options,
+  matching: Matching,
+) -> List<(Int, Size)> {
   var found = List<(Int, Size)>()
   for offset in reverse 0..earlier.size {
     if offset + later.size < earlier.size { continue }
-    matched = matched_at(earlier, later, offset, options) else continue
+    matched = matched_at(earlier, later, offset, options, matching) else continue
     if matched >= options.min_overlap { found.push((offset, matched)) }
   }
 
@@ -57,11 +80,13 @@ fn paint(batches: [List<Item>], positions: [Int], options: Options) -> List<Item
   List.filled_by(places.size, at => places.get(at) else panic("the batches leave a hole"))
 }
 
-fn plain_join(batches: [List<Item>], options: Options) -> Answer {
+fn plain_join(batches: [List<Item>], options: Options, matching: Matching) -> Answer {
   var positions = List<Int>(), seams = List<Seam>()
   if not batches.is_empty() { positions.push(0) }
   for i in 1..batches.size {
-    found = continuations(batches[i - 1], batches[i], options)
+    // As NOTES.md says, the batch before is taken as it stands in the list.
+    listed = paint(batches[..i], positions, options)
+    found = continuations(listed[positions[i - 1]..], batches[i], options, matching)
     positions.push(positions[i - 1] + (found.first()?.0 else batches[i - 1].size))
     seams.push(match found {
       [] => :possible_gap
@@ -73,7 +98,7 @@ fn plain_join(batches: [List<Item>], options: Options) -> Answer {
   Answer { items: paint(batches, positions, options), positions, seams }
 }
 
-fn expect_agreement(letters: [List<Int>], options: Options) {
+fn expect_agreement(letters: [List<Int>], options: Options, matching: Matching = equal) {
   batches = List.filled_by(letters.size, batch => {
     List.filled_by(letters[batch].size, index => Item {
       letter: letters[batch][index],
@@ -82,18 +107,20 @@ fn expect_agreement(letters: [List<Int>], options: Options) {
     })
   })
 
-  stitched = stitch.join(batches, options, (a, b) => a.letter == b.letter)
-  expected = plain_join(batches, options)
+  stitched = stitch.join(batches, options, (a, b) => matches(matching, a, b))
+  expected = plain_join(batches, options, matching)
   expect stitched.seams == expected.seams
   expect stitched.positions.map(position => Int(position)) == expected.positions
   expect stitched.items == expected.items
 }
 
-// Returns every list of up to this many 0s and 1s.
-fn binary_words(longest: Int) -> List<List<Int>> {
+// Returns every list of up to `longest` letters, from an alphabet of this size.
+fn all_words(alphabet: Int, longest: Int) -> List<List<Int>> {
   var words = List<List<Int>>()
   for size in 0..=longest {
-    for bits in 0..(1 << size) { words.push(List.filled_by(size, i => (bits >> i) & 1)) }
+    for digits in 0..alphabet.pow(size) {
+      words.push(List.filled_by(size, i => digits / alphabet.pow(i) % alphabet))
+    }
   }
 
   words
@@ -101,7 +128,7 @@ fn binary_words(longest: Int) -> List<List<Int>> {
 
 test "every pair of short batches agrees with the plain version" {
   options = Options { min_overlap: each(1, 2), ignored_head: each(0..3), ignored_tail: each(0..3) }
-  words = binary_words(5)
+  words = all_words(2, 5)
   for first in words {
     for second in words { expect_agreement([first, second], options) }
   }
@@ -109,10 +136,25 @@ test "every pair of short batches agrees with the plain version" {
 
 test "every three very short batches agree with the plain version" {
   options = Options { min_overlap: 1, ignored_head: each(0, 1), ignored_tail: each(0, 1) }
-  words = binary_words(3)
+  words = all_words(2, 3)
   for first in words {
     for second in words {
       for third in words { expect_agreement([first, second, third], options) }
+    }
+  }
+}
+
+// Three batches are the fewest in which the list's copies can differ from the batch before.
+test "every three very short batches agree under a tolerance, and under a one-way test" {
+  matching = each(within_one, at_most)
+  options = Options { min_overlap: 1, ignored_head: each(0, 1), ignored_tail: each(0, 1) }
+  words = all_words(3, 2).map(word => {
+    List.filled(options.ignored_head, 0) + word + List.filled(options.ignored_tail, 2)
+  })
+
+  for first in words {
+    for second in words {
+      for third in words { expect_agreement([first, second, third], options, matching) }
     }
   }
 }
@@ -129,4 +171,18 @@ test "many batches agree with the plain version" (
 ) {
   options = Options { min_overlap: 1 + extra, ignored_head, ignored_tail }
   expect_agreement(batches.map(batch => batch.map(letter => Int(letter))), options)
+}
+
+test "many batches agree with the plain version under any test of three letters" (seed: Int) {
+  var rng = random.new(seed)
+  options = Options {
+    min_overlap: 1 + rng.below(3),
+    ignored_head: rng.below(3),
+    ignored_tail: rng.below(3),
+  }
+
+  batches = List.filled_by(8, _ => List.filled_by(rng.below(12), _ => rng.below(3)))
+  for matching in [within_one, at_most, rng.below(512), rng.below(512) | equal] {
+    expect_agreement(batches, options, matching)
+  }
 }
