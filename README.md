@@ -29,9 +29,9 @@ Each batch has to run in the same direction as the batches do, so if a service l
 |-|-|
 | `stitch.join(batches, options, same)` | Stitches the batches, and returns a `Stitched`. |
 | `stitch.Stitched<T>.new(options)` | Starts with no batches. |
-| `stitched.add(batch, same)` | Adds one batch as it arrives. `join` just calls this for each. |
+| `stitched.add(batch, same)` | Adds one batch as it arrives, with the result that `join` would give. It keeps the batch until the next one comes. |
 
-`same(earlier, later)` is your equality test. It may look at only some fields, or allow a tolerance.
+`same(earlier, later)` is your equality test. It may look at only some fields, or allow a tolerance. With a tolerance, readings can drift away from the older copies that the list holds. An overlap has to match those copies, and if the two batches as you gave them overlap by less than any that does, the seam is a possible gap.
 
 | Option | Meaning |
 |-|-|
@@ -54,7 +54,7 @@ A seam costs about one comparison for each item, if items seldom repeat: 200,000
 ## What's proved
 These are proved of `join`, for any options, on Ints with any equality test at all, and on Texts with `==`. The code is the same for other types.
 - Every batch, apart from its ignored edges, appears intact at its position: each item there is the batch's own, or one that your test calls the same.
-- Each verdict lists exactly the trusted overlaps between a batch and the one before, as that stands in the list. It's ambiguous just when there are several, and a possible gap just when there are none. For Ints with `==`, that's also proved of the two batches as you gave them.
+- Each verdict lists exactly the trusted overlaps between a batch and the one before, as that stands in the list. It's ambiguous just when there are several, and a possible gap just when there are none. None is trusted if the two batches as you gave them have a shorter one. For Ints with `==`, that's also proved of the two batches as you gave them.
 - A possible gap loses nothing: the two batches share no place, and the edges that face each other are kept.
 - The positions follow from the verdicts, and every item of the list came from a batch that covers its place.
 - For Ints with `==`, if two batches were cut from one feed and truly overlap by enough to trust, that overlap is reported, and they're never put closer together than they were in the feed.

@@ -18,7 +18,21 @@ pub fn join_by_equality(batches: [List<Int>], options: Options) -> Stitched<Int>
     stitch.is_right_verdict(seam, batches[i], batches[i + 1], options, is_equal)
   }
 
-  stitch.join(batches, options, is_equal)
+  stitched = stitch.join(batches, options, is_equal)
+  prove every i, seam in stitched.seams {
+    stitch.is_right_verdict(seam, batches[i], batches[i + 1], options, is_equal)
+  } by {
+    listed = stitched.items[stitched.positions[i]..stitched.positions[i] + batches[i].size]
+    prove stitch.is_safe_verdict(seam, listed, batches[i], batches[i + 1], options, is_equal)
+    prove every count: Size {
+      stitch.is_trusted_overlap(listed, batches[i + 1], count, options, is_equal)
+        == stitch.is_trusted_overlap(batches[i], batches[i + 1], count, options, is_equal)
+    }
+
+    prove not stitch.has_hidden_overlap(listed, batches[i], batches[i + 1], options, is_equal)
+  }
+
+  stitched
 }
 
 fn is_equal(a: Int, b: Int) -> Bool { a == b }
@@ -46,7 +60,19 @@ pub fn join_polls(
     }
   }
 
-  stitch.join(batches, options, is_equal)
+  stitched = join_by_equality(batches, options)
+  prove if are_cut_from(feed, starts, batches, options) {
+    every i in 0..batches.size - 1 {
+      true_step = starts[i + 1] - starts[i]
+      shared = batches[i].size - true_step
+      true_overlap = shared - options.ignored_head - options.ignored_tail
+      if true_step >= 0 and shared <= batches[i + 1].size and true_overlap >= options.min_overlap {
+        stitch.is_trusted_overlap(batches[i], batches[i + 1], true_overlap, options, is_equal)
+      }
+    }
+  }
+
+  stitched
 }
 
 // Whether each batch's reliable items are those of the feed from its start. Edges can be anything.

@@ -4,6 +4,8 @@ pub module
 
 must not panic
 
+part proofs/stitch
+
 import ./overlap { find_overlaps }
 
 // An overlap of no items would fit anywhere, so it's never trusted.
@@ -42,6 +44,8 @@ Seam is Shown {
 // `seams[i]` lies between batches i and i + 1.
 pub type Stitched<T: Owned> {
   options: Options,
+  // The latest batch as it was given. Where it overlaps the one before, `items` has older copies.
+  last_batch: List<T>,
   pub readonly items: List<T>,
   pub readonly positions: List<Size>,
   pub readonly seams: List<Seam>,
@@ -62,6 +66,7 @@ pub fn join<T: Owned + Copy>(
     is_intact_at(result.items, result.positions[i], batch, options, same)
   }
 
+  claim if batches.last() is some(last) { identical(result.last_batch, last) }
   claim result.has_right_verdicts(batches, same)
   claim result.is_laid_out_by_verdicts(batches)
   claim result.keeps_unjoined_edges(batches)
@@ -88,44 +93,66 @@ pub fn join<T: Owned + Copy>(
     invariant stitched.keeps_unjoined_edges(batches[..done])
     invariant stitched.holds_only_captured_items(batches[..done])
 
-    stitched.add(batch, same)
+    spec before = stitched
+
+    // This lends the batch before, where `add` would keep a copy of each.
+    stitched.add_after(if done > 0 { batches[done - 1][..] } else { batch[..0] }, batch, same)
+    prove every i in 0..done {
+      is_safe_verdict(
+        stitched.seams[i],
+        stitched.items[stitched.positions[i]..stitched.positions[i] + batches[i].size],
+        batches[i],
+        batches[i + 1],
+        options,
+        same,
+      )
+    } by {
+      start = stitched.positions[i]
+      end = start + batches[i].size
+      tail_is_ignored(
+        stitched.seams[i],
+        before.items[start..end],
+        stitched.items[start..end],
+        batches[i],
+        batches[i + 1],
+        options,
+        same,
+      )
+    }
   }
 
+  if batches.last() is some(last) { stitched.last_batch = last }
   stitched
 }
 
 // Starts with no batches, for a caller that adds each one as it arrives.
 pub fn Stitched.new(options: Options) -> Stitched<T> {
-  Stitched { options, items: [], positions: [], seams: [] }
+  Stitched { options, last_batch: [], items: [], positions: [], seams: [] }
 }
 
 // Adds the next batch, with its position and, unless it's the first, the verdict on its seam. If
 // the batch overlaps the one before, its items replace that one's ignored tail.
-pub fn Stitched.add<T: Owned + Copy>(edit self, batch: [T], same: pure fn(T, T) -> Bool) {
-  claim @options == old @options
-  claim @positions.size == old @positions.size + 1 and (old @positions).is_prefix_of(@positions)
-  claim @positions[@positions.size - 1] + batch.size == @items.size
-  claim (old @seams).is_prefix_of(@seams)
-  claim if (old @positions).last() is some(previous) {
-    is_right_verdict(@seams[@seams.size - 1], (old @items)[previous..], batch, @options, same)
-  }
+pub fn Stitched.add<T: Owned + Copy>(edit self, take batch: List<T>, same: pure fn(T, T) -> Bool) {
+  claim @is_one_batch_after(old self, old @last_batch, old batch, same)
+  claim identical(@last_batch, old batch)
 
-  claim if @seams.last() is some(seam) and seam is not :possible_gap {
-    identical(
-      @items,
-      (old @items)[..old @items.size - @options.ignored_tail]
-        + batch[@options.ignored_head + seam.overlaps()[0]..],
-    )
-  } else {
-    identical(@items, old @items + batch)
-  }
+  previous = replace(edit @last_batch, [])
+  @add_after(previous, batch, same)
+  @last_batch = batch
+}
+
+// Does the work of `add`, given the batch before as the caller gave it.
+fn Stitched.add_after<T: Owned + Copy>(
+  edit self,
+  previous: [T],
+  batch: [T],
+  same: pure fn(T, T) -> Bool,
+) {
+  claim @is_one_batch_after(old self, previous, batch, same)
 
   var covered = 0  // How many of the batch's first items the list already has a place for.
-  if @positions.last() is some(previous) {
-    // The batch is compared with the copies that the list holds, and not with those that the
-    // previous batch came with. Otherwise a test with a tolerance could drift away from the list.
-    earlier = without_edges(@items[previous..], @options)
-    overlaps = find_overlaps(earlier, without_edges(batch, @options), @options.min_overlap, same)
+  if @positions.last() is some(start) {
+    overlaps = trusted_overlaps(@items[start..], previous, batch, @options, same)
     if overlaps.first() is some(shortest) {
       @items.truncate(@items.size - @options.ignored_tail)
       covered = @options.ignored_head + shortest
@@ -136,6 +163,59 @@ pub fn Stitched.add<T: Owned + Copy>(edit self, batch: [T], same: pure fn(T, T) 
 
   @positions.push(@items.size - covered)
   @items.extend(batch[covered..])
+}
+
+// Returns the ways in which a batch can continue the one before, which is `listed` as it stands in
+// the list and `previous` as it was given.
+fn trusted_overlaps<T>(
+  listed: [T],
+  previous: [T],
+  batch: [T],
+  options: Options,
+  same: pure fn(T, T) -> Bool,
+) -> List<Size> {
+  claim if has_hidden_overlap(listed, previous, batch, options, same) {
+    result.is_empty()
+  } else {
+    every count: Size {
+      result.has(count) == is_trusted_overlap(listed, batch, count, options, same)
+    }
+  }
+
+  claim every count in result {
+    options.ignored_head + count + options.ignored_tail <= min(listed.size, batch.size)
+  }
+
+  claim every i in 0..result.size {
+    every j in 0..i { result[j] < result[i] }
+  }
+
+  // The batch is compared with the copies that the list holds. Otherwise a test with a tolerance
+  // could drift away from the list.
+  later = without_edges(batch, options)
+  overlaps = find_overlaps(without_edges(listed, options), later, options.min_overlap, same)
+  prove every count: Size {
+    overlaps.has(count) == is_trusted_overlap(listed, batch, count, options, same)
+  }
+
+  shortest = overlaps.first() else return overlaps
+  prove is_trusted_overlap(listed, batch, shortest, options, same)
+  prove every count in 0..shortest { not is_trusted_overlap(listed, batch, count, options, same) }
+
+  // Such drift can also hide the true overlap, and using a longer one would then drop entries.
+  earlier = without_edges(previous, options)
+  hidden = find_overlaps(earlier, later[..shortest - 1], options.min_overlap, same)
+  prove every count: Size {
+    hidden.has(count)
+      == (count < shortest and is_trusted_overlap(previous, batch, count, options, same))
+  }
+
+  prove if hidden.first() is some(count) {
+    count < shortest and is_trusted_overlap(previous, batch, count, options, same)
+  }
+
+  prove hidden.is_empty() == not has_hidden_overlap(listed, previous, batch, options, same)
+  if hidden.is_empty() { overlaps } else { [] }
 }
 
 // Returns a batch's reliable items. One that's too short for both of its edges has none.
@@ -200,6 +280,75 @@ pub spec fn is_right_verdict<T: Exact>(
     }
 }
 
+// Whether a batch overlaps the one before, as that was given, by less than any overlap that it has
+// with the list's copies. That takes a test whose matches don't chain.
+pub spec fn has_hidden_overlap<T: Exact>(
+  listed: [T],
+  previous: [T],
+  batch: [T],
+  options: Options,
+  same: pure fn(T, T) -> Bool,
+) -> Bool {
+  any count: Size {
+    is_trusted_overlap(previous, batch, count, options, same) and every shorter in 0..count + 1 {
+      not is_trusted_overlap(listed, batch, shorter, options, same)
+    }
+  }
+}
+
+// Whether a verdict is right for the list's copies of the batch before, or is a possible gap if
+// those hide an overlap.
+pub spec fn is_safe_verdict<T: Exact>(
+  seam: Seam,
+  listed: [T],
+  previous: [T],
+  batch: [T],
+  options: Options,
+  same: pure fn(T, T) -> Bool,
+) -> Bool {
+  opaque
+
+  if has_hidden_overlap(listed, previous, batch, options, same) {
+    seam is :possible_gap
+  } else {
+    is_right_verdict(seam, listed, batch, options, same)
+  }
+}
+
+// Whether this is `before` with one more batch, which follows `previous`.
+pub spec fn Stitched.is_one_batch_after(
+  self,
+  before: Stitched<T>,
+  previous: [T],
+  batch: [T],
+  same: pure fn(T, T) -> Bool,
+) -> Bool {
+  @options == before.options
+    and @positions.size == before.positions.size + 1
+    and before.positions.is_prefix_of(@positions)
+    and @positions[@positions.size - 1] + batch.size == @items.size
+    and before.seams.is_prefix_of(@seams)
+    and (if before.positions.last() is some(start) {
+      is_safe_verdict(
+        @seams[@seams.size - 1],
+        before.items[start..],
+        previous,
+        batch,
+        @options,
+        same,
+      )
+    })
+    and if @seams.last() is some(seam) and seam is not :possible_gap {
+      kept = before.items.size - @options.ignored_tail
+      covered = @options.ignored_head + seam.overlaps()[0]
+      kept >= 0
+        and covered <= batch.size
+        and identical(@items, before.items[..kept] + batch[covered..])
+    } else {
+      identical(@items, before.items + batch)
+    }
+}
+
 // Whether the list has room for a batch at this position, and holds each of its reliable items
 // there, or else an earlier item that's the same.
 pub spec fn is_intact_at<T: Exact>(
@@ -215,8 +364,7 @@ pub spec fn is_intact_at<T: Exact>(
     }
 }
 
-// Whether each seam's verdict is right for the batch after it, and for the batch before it as that
-// stands in the list.
+// Whether each seam's verdict is right for the batches on each side of it.
 pub spec fn Stitched.has_right_verdicts(
   self,
   batches: [List<T>],
@@ -225,7 +373,14 @@ pub spec fn Stitched.has_right_verdicts(
   @positions.size == batches.size and every i, seam in @seams {
     end = @positions[i] + batches[i].size
     end <= @items.size
-      and is_right_verdict(seam, @items[@positions[i]..end], batches[i + 1], @options, same)
+      and is_safe_verdict(
+        seam,
+        @items[@positions[i]..end],
+        batches[i],
+        batches[i + 1],
+        @options,
+        same,
+      )
   }
 }
 

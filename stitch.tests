@@ -57,6 +57,15 @@ test "an empty batch has a position, and a possible gap on each side" {
   expect stitched.seams == [:possible_gap, :possible_gap]
 }
 
+test "a borrowed slice can be added as a batch" {
+  var stitched = Stitched<u8>.new(Options { min_overlap: 1 })
+  for start in 0..3 {
+    stitched.add("abcde".bytes[start..start + 3], (a, b) => a == b)
+  }
+
+  expect stitched.items == "abcde".bytes
+}
+
 data Post { words: Text, likes: Int }
 
 test "the caller's test decides what's the same, and the first copy is kept" {
@@ -71,10 +80,23 @@ test "the caller's test decides what's the same, and the first copy is kept" {
   expect feed.seams == [:joined(1)]
 }
 
+fn is_near(a: Int, b: Int) -> Bool { (a - b).abs() <= 1 }
+
 test "readings that drift aren't matched to a copy that's too far from them" {
-  stitched = join<Int>([[10], [11], [12]], Options { min_overlap: 1 }, (a, b) => (a - b).abs() <= 1)
+  stitched = join<Int>([[10], [11], [12]], Options { min_overlap: 1 }, is_near)
   expect stitched.items == [10, 12]
   expect stitched.seams == [:joined(1), :possible_gap]
+}
+
+test "a drifting reading that hides the true overlap doesn't let a longer one drop an entry" {
+  // The second entry reads 0, 1 and 2. The last 0 is new, though [2, 0] is near the list's [3, 0].
+  batches: List<List<Int>> = [[3, 0], [3, 1], [2, 0]]
+  joined = each(0..=3)
+  var stitched = join(batches[..joined], Options { min_overlap: 1 }, is_near)
+  for batch in batches[joined..] { stitched.add(batch, is_near) }
+
+  expect stitched.items == [3, 0, 2, 0]
+  expect stitched.seams == [:joined(2), :possible_gap]
 }
 
 const one_at_each_edge = Options { min_overlap: 2, ignored_head: 1, ignored_tail: 1 }
@@ -111,7 +133,7 @@ test "a poll with nothing new still brings the latest tail" {
 
 test "a tolerance applies to the reliable items, and the first copy of each is kept" {
   batches: List<List<Int>> = [[-1, 10, 20, 30, -2], [-3, 21, 29, 40, -4], [-5, 30, 41, 50, -6]]
-  stitched = join(batches, one_at_each_edge, (a, b) => (a - b).abs() <= 1)
+  stitched = join(batches, one_at_each_edge, is_near)
   expect stitched.items == [-1, 10, 20, 30, 40, 50, -6]
   expect stitched.positions == [0, 1, 2]
   expect stitched.seams == [:joined(2), :joined(2)]

@@ -113,3 +113,24 @@ test "no entry of a repetitive feed goes missing or changes its order" (seed: In
   expect listed_ids(stitched) == captured_ids(polls, options)
   expect stitched.seams.all(seam => seam is not :possible_gap)
 }
+
+fn is_near(a: Int, b: Int) -> Bool { (a - b).abs() <= 1 }
+
+fn drift(edit reading: Int, edit rng: random.Rng) -> Int {
+  reading += rng.below(3) - 1
+  reading
+}
+
+test "no entry goes missing when its reading drifts within a tolerance" (seed: Int) {
+  var rng = random.new(seed)
+
+  // Few runs hide a true overlap and also offer a longer one.
+  for _ in 0..20 {
+    options = random_options(edit rng)
+    polls = random_polls(edit rng, least_shared(options))
+    var readings = List.filled_by(polls[polls.size - 1].end, _ => rng.below(2))
+
+    stitched = stitch_polls(polls, options, id => drift(edit readings[id], edit rng), is_near)
+    expect listed_ids(stitched) == captured_ids(polls, options)
+  }
+}

@@ -1,7 +1,7 @@
 // Compares the package with a plain version that's written from SPEC.md. That one slides whole
 // batches along each other, and shares no code with the package.
 import random
-import stitch { Options, Seam }
+import stitch { Options, Seam, Stitched }
 
 // Only the letter is compared, so the tags show which copy of an item was kept.
 data Item { letter: Int, batch: Int, index: Int }
@@ -86,7 +86,12 @@ fn plain_join(batches: [List<Item>], options: Options, matching: Matching) -> An
   for i in 1..batches.size {
     // As NOTES.md says, the batch before is taken as it stands in the list.
     listed = paint(batches[..i], positions, options)
-    found = continuations(listed[positions[i - 1]..], batches[i], options, matching)
+    var found = continuations(listed[positions[i - 1]..], batches[i], options, matching)
+
+    // None of those is trusted if the batch before, as it was given, can be continued further on.
+    given = continuations(batches[i - 1], batches[i], options, matching)
+    if given.any(further => found.all(way => way.0 < further.0)) { found.clear() }
+
     positions.push(positions[i - 1] + (found.first()?.0 else batches[i - 1].size))
     seams.push(match found {
       [] => :possible_gap
@@ -112,6 +117,11 @@ fn expect_agreement(letters: [List<Int>], options: Options, matching: Matching =
   expect stitched.seams == expected.seams
   expect stitched.positions.map(position => Int(position)) == expected.positions
   expect stitched.items == expected.items
+
+  var added = Stitched<Item>.new(options)
+  for batch in batches { added.add(batch, (a, b) => matches(matching, a, b)) }
+  expect added.items == stitched.items
+  expect added.positions == stitched.positions and added.seams == stitched.seams
 }
 
 // Returns every list of up to `longest` letters, from an alphabet of this size.
