@@ -8,7 +8,34 @@ pub fn join_by_any_test(
   options: Options,
   matching: Set<(Int, Int)>,
 ) -> Stitched<Int> {
+  claim result.is_stitching_of(batches, options, (a, b) => matching.has((a, b)))
+
   stitch.join(batches, options, (a, b) => matching.has((a, b)))
+}
+
+// A caller who polls has the same guarantees after each batch, since these can be any batches.
+pub fn poll_by_any_test(
+  batches: [List<Int>],
+  options: Options,
+  matching: Set<(Int, Int)>,
+) -> Stitched<Int> {
+  claim terminates
+  claim result.is_stitching_of(batches, options, (a, b) => matching.has((a, b)))
+
+  var stitched = Stitched<Int>.new(options)
+  for done, batch in batches {
+    invariant stitched.is_stitching_of(batches[..done], options, (a, b) => matching.has((a, b)))
+
+    stitched.add(batch, (a, b) => matching.has((a, b)))
+    prove stitched.is_stitching_of(
+      batches[..done] + [batch],
+      options,
+      (a, b) => matching.has((a, b)),
+    )
+    prove identical(batches[..done] + [batch], batches[..done + 1])
+  }
+
+  stitched
 }
 
 // With plain equality, each verdict is right for the two batches just as the caller gave them.

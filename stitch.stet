@@ -61,64 +61,18 @@ pub fn join<T: Owned + Copy>(
   same: pure fn(T, T) -> Bool,
 ) -> Stitched<T> {
   claim terminates
-  claim result.options == options and result.positions.size == batches.size
-  claim every i, batch in batches {
-    is_intact_at(result.items, result.positions[i], batch, options, same)
-  }
-
-  claim if batches.last() is some(last) { identical(result.last_batch, last) }
-  claim result.has_right_verdicts(batches, same)
-  claim result.is_laid_out_by_verdicts(batches)
-  claim result.keeps_unjoined_edges(batches)
-  claim result.holds_only_captured_items(batches)
+  claim result.is_stitching_of(batches, options, same)
 
   var stitched = Stitched<T>.new(options)
   for done, batch in batches {
-    invariant stitched.options == options and stitched.positions.size == done
-    invariant if done > 0 {
-      stitched.positions[done - 1] + batches[done - 1].size == stitched.items.size
-    }
-
-    invariant every i in 0..done {
-      stitched.positions[i] + batches[i].size <= stitched.items.size
-    }
-
-    invariant every i in 0..done {
-      is_intact_at(stitched.items, stitched.positions[i], batches[i], options, same)
-    }
-
-    invariant every i in 0..done { stitched.positions[i] <= stitched.positions[done - 1] }
-    invariant stitched.has_right_verdicts(batches[..done], same)
-    invariant stitched.is_laid_out_by_verdicts(batches[..done])
-    invariant stitched.keeps_unjoined_edges(batches[..done])
-    invariant stitched.holds_only_captured_items(batches[..done])
+    invariant stitched.keeps_guarantees(batches[..done], options, same)
 
     spec before = stitched
 
     // This lends the batch before, where `add` would keep a copy of each.
-    stitched.add_after(if done > 0 { batches[done - 1][..] } else { batch[..0] }, batch, same)
-    prove every i in 0..done {
-      is_safe_verdict(
-        stitched.seams[i],
-        stitched.items[stitched.positions[i]..stitched.positions[i] + batches[i].size],
-        batches[i],
-        batches[i + 1],
-        options,
-        same,
-      )
-    } by {
-      start = stitched.positions[i]
-      end = start + batches[i].size
-      tail_is_ignored(
-        stitched.seams[i],
-        before.items[start..end],
-        stitched.items[start..end],
-        batches[i],
-        batches[i + 1],
-        options,
-        same,
-      )
-    }
+    previous = if done > 0 { batches[done - 1][..] } else { batch[..0] }
+    stitched.add_after(previous, batch, same)
+    proof one_more_batch(before, stitched, batches[..done + 1], previous, options, same)
   }
 
   if batches.last() is some(last) { stitched.last_batch = last }
@@ -127,14 +81,26 @@ pub fn join<T: Owned + Copy>(
 
 // Starts with no batches, for a caller that adds each one as it arrives.
 pub fn Stitched.new(options: Options) -> Stitched<T> {
+  claim result.options == options and result.positions.is_empty()
+
   Stitched { options, last_batch: [], items: [], positions: [], seams: [] }
 }
 
 // Adds the next batch, with its position and, unless it's the first, the verdict on its seam. If
 // the batch overlaps the one before, its items replace that one's ignored tail.
 pub fn Stitched.add<T: Owned + Copy>(edit self, take batch: List<T>, same: pure fn(T, T) -> Bool) {
+  claim terminates
   claim @is_one_batch_after(old self, old @last_batch, old batch, same)
   claim identical(@last_batch, old batch)
+
+  // Whatever batches came before, the guarantees of `join` now cover this one too.
+  claim every earlier: List<List<T>> {
+    if (old self).is_stitching_of(earlier, @options, same) {
+      @is_stitching_of(earlier + [old batch], @options, same)
+    }
+  } by {
+    one_more_batch(old self, self, earlier + [old batch], old @last_batch, @options, same)
+  }
 
   previous = replace(edit @last_batch, [])
   @add_after(previous, batch, same)
@@ -233,6 +199,36 @@ fn verdict(take overlaps: List<Size>) -> Seam {
 }
 
 // The claims above are written in these terms, which are never compiled.
+
+// Whether this is what stitching these batches gives, and is ready for the next one.
+pub spec fn Stitched.is_stitching_of(
+  self,
+  batches: [List<T>],
+  options: Options,
+  same: pure fn(T, T) -> Bool,
+) -> Bool {
+  @keeps_guarantees(batches, options, same)
+    and if batches.last() is some(last) { identical(@last_batch, last) }
+}
+
+// Whether the list, the positions and the verdicts are all that the package promises.
+pub spec fn Stitched.keeps_guarantees(
+  self,
+  batches: [List<T>],
+  options: Options,
+  same: pure fn(T, T) -> Bool,
+) -> Bool {
+  opaque
+
+  @options == options
+    and @positions.size == batches.size
+    and (every i, batch in batches { is_intact_at(@items, @positions[i], batch, options, same) })
+    and (every position in @positions { position <= @positions[@positions.size - 1] })
+    and @has_right_verdicts(batches, same)
+    and @is_laid_out_by_verdicts(batches)
+    and @keeps_unjoined_edges(batches)
+    and @holds_only_captured_items(batches)
+}
 
 // The overlaps that a verdict reports.
 pub spec fn Seam.overlaps(self) -> [Size] {
