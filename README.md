@@ -52,7 +52,7 @@ Where batches overlap, an ignored edge gives way to the neighbor's item at that 
 A seam costs about one comparison for each item, if items seldom repeat: 200,000 batches of 50 took 0.06 s. Long runs of repeats cost up to half the square of the batch size, since each overlap is tested and none is inferred. Two batches of 20,000 equal numbers took 0.1 s, and two of 200,000 took 14 s.
 
 ## What's proved
-These are proved of `join`, and after each `add` for a caller who always passes the same test, for any options, on Ints with any equality test at all, and on Texts with `==`. The code is the same for other types.
+These are proved of `join`, and after each `add` for a caller who always passes the same test, for any options, on Ints and on Texts, with any equality test at all. The code is the same for other types.
 - Every batch, apart from its ignored edges, appears intact at its position: each item there is the batch's own, or one that your test calls the same.
 - Each verdict lists exactly the trusted overlaps between a batch and the one before, as that stands in the list. It's ambiguous just when there are several, and a possible gap just when there are none. None is trusted if the two batches as you gave them have a shorter one. For Ints with `==`, that's also proved of the two batches as you gave them.
 - A possible gap loses nothing: the two batches share no place, and the edges that face each other are kept.

@@ -38,6 +38,21 @@ pub fn poll_by_any_test(
   stitched
 }
 
+// Texts are proved here too, so that their proof doesn't depend on what the demo happens to call.
+pub fn join_then_add_texts(
+  batches: [List<Text>],
+  next: List<Text>,
+  options: Options,
+  matching: Set<(Text, Text)>,
+) -> Stitched<Text> {
+  claim terminates
+  claim result.is_stitching_of(batches + [next], options, (a, b) => matching.has((a, b)))
+
+  var stitched = stitch.join(batches, options, (a, b) => matching.has((a, b)))
+  stitched.add(next, (a, b) => matching.has((a, b)))
+  stitched
+}
+
 // With plain equality, each verdict is right for the two batches just as the caller gave them.
 pub fn join_by_equality(batches: [List<Int>], options: Options) -> Stitched<Int> {
   claim result.seams.size == max(batches.size - 1, 0)
@@ -62,7 +77,11 @@ pub fn join_by_equality(batches: [List<Int>], options: Options) -> Stitched<Int>
   stitched
 }
 
-fn is_equal(a: Int, b: Int) -> Bool { a == b }
+fn is_equal(a: Int, b: Int) -> Bool {
+  claim result == (a == b)
+
+  a == b
+}
 
 // The harm that must never happen is that a wrong guess swallows entries. Suppose that the batches
 // were cut from one feed at `starts`. Wherever two of them truly overlap by enough to trust, that

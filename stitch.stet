@@ -207,7 +207,8 @@ pub spec fn Stitched.is_stitching_of(
   options: Options,
   same: pure fn(T, T) -> Bool,
 ) -> Bool {
-  @keeps_guarantees(batches, options, same)
+  @options == options
+    and @keeps_guarantees(batches, options, same)
     and if batches.last() is some(last) { identical(@last_batch, last) }
 }
 
