@@ -54,7 +54,7 @@ A seam costs about one comparison for each item, if items seldom repeat: 200,000
 ## What's proved
 These are proved of `join`, and after each `add` for a caller who always passes the same test, for any options, on Ints and on Texts, with any equality test at all. The code is the same for other types.
 - Every batch, apart from its ignored edges, appears intact at its position: each item there is the batch's own, or one that your test calls the same.
-- Each verdict lists exactly the trusted overlaps between a batch and the one before, as that stands in the list. It's ambiguous just when there are several, and a possible gap just when there are none. None is trusted if the two batches as you gave them have a shorter one. For Ints with `==`, that's also proved of the two batches as you gave them.
+- Each verdict lists exactly the trusted overlaps between a batch and the one before, as that stands in the list. It's ambiguous just when there are several, and a possible gap just when there are none. None is trusted if the two batches as you gave them have a shorter one. For Ints under a true equality, such as `==` or comparing by a key, that's also proved of the two batches as you gave them.
 - A possible gap loses nothing: the two batches share no place, and the edges that face each other are kept.
 - The positions follow from the verdicts, and every item of the list came from a batch that covers its place.
 - For Ints with `==`, if two batches were cut from one feed and truly overlap by enough to trust, that overlap is reported, and they're never put closer together than they were in the feed.

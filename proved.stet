@@ -61,20 +61,62 @@ pub fn join_by_equality(batches: [List<Int>], options: Options) -> Stitched<Int>
   }
 
   stitched = stitch.join(batches, options, is_equal)
-  prove every i, seam in stitched.seams {
-    stitch.is_right_verdict(seam, batches[i], batches[i + 1], options, is_equal)
-  } by {
-    listed = stitched.items[stitched.positions[i]..stitched.positions[i] + batches[i].size]
-    prove stitch.is_safe_verdict(seam, listed, batches[i], batches[i + 1], options, is_equal)
-    prove every count: Size {
-      stitch.is_trusted_overlap(listed, batches[i + 1], count, options, is_equal)
-        == stitch.is_trusted_overlap(batches[i], batches[i + 1], count, options, is_equal)
-    }
+  proof copies_are_interchangeable(stitched, batches, options, is_equal)
+  stitched
+}
 
-    prove not stitch.has_hidden_overlap(listed, batches[i], batches[i + 1], options, is_equal)
+// So it is with any other true equality, such as one that looks at only some fields. Each of those
+// says that two items have the same key.
+pub fn join_by_key(batches: [List<Int>], options: Options, keys: Map<Int, Int>) -> Stitched<Int> {
+  claim result.seams.size == max(batches.size - 1, 0)
+  claim every i, seam in result.seams {
+    stitch.is_right_verdict(
+      seam,
+      batches[i],
+      batches[i + 1],
+      options,
+      (a, b) => keys.get(a) == keys.get(b),
+    )
   }
 
+  stitched = stitch.join(batches, options, (a, b) => keys.get(a) == keys.get(b))
+  proof copies_are_interchangeable(stitched, batches, options, (a, b) => keys.get(a) == keys.get(b))
   stitched
+}
+
+// If items that match each other match the same items, the list's older copies change no verdict.
+proof fn copies_are_interchangeable(
+  stitched: Stitched<Int>,
+  batches: [List<Int>],
+  options: Options,
+  same: pure fn(Int, Int) -> Bool,
+) {
+  require stitched.is_stitching_of(batches, options, same)
+  require every a: Int {
+    every b: Int {
+      every c: Int {
+        if same(a, b) { same(a, c) == same(b, c) }
+      }
+    }
+  }
+
+  claim stitched.seams.size == max(batches.size - 1, 0)
+  claim every i, seam in stitched.seams {
+    stitch.is_right_verdict(seam, batches[i], batches[i + 1], options, same)
+  } by {
+    listed = stitched.items[stitched.positions[i]..stitched.positions[i] + batches[i].size]
+    prove stitch.is_safe_verdict(seam, listed, batches[i], batches[i + 1], options, same)
+    prove every j in options.ignored_head..listed.size - options.ignored_tail {
+      every later in batches[i + 1] { same(listed[j], later) == same(batches[i][j], later) }
+    }
+
+    prove every count: Size {
+      stitch.is_trusted_overlap(listed, batches[i + 1], count, options, same)
+        == stitch.is_trusted_overlap(batches[i], batches[i + 1], count, options, same)
+    }
+
+    prove not stitch.has_hidden_overlap(listed, batches[i], batches[i + 1], options, same)
+  }
 }
 
 fn is_equal(a: Int, b: Int) -> Bool {
