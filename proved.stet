@@ -1,5 +1,7 @@
 // This file is only here for its proofs, and the package's users can't import it.
-import ./stitch { Options, Stitched }
+part proofs/entries
+
+import ./stitch { Options, Seam, Stitched }
 
 // A generic function is proved for the tests that it's given. This one can be any relation at all,
 // so nothing that's proved relies on it being reflexive, symmetric or transitive.
@@ -125,9 +127,68 @@ fn is_equal(a: Int, b: Int) -> Bool {
   a == b
 }
 
-// The harm that must never happen is that a wrong guess swallows entries. Suppose that the batches
-// were cut from one feed at `starts`. Wherever two of them truly overlap by enough to trust, that
-// overlap is reported, and they're never put closer together than they were in the feed.
+// The harm that must never happen is that a wrong guess swallows entries. Whatever the true
+// overlaps were, and whatever the test, each new entry has a place of its own in the list, in
+// order.
+pub proof fn no_entry_goes_missing(
+  stitched: Stitched<Int>,
+  batches: [List<Int>],
+  true_overlaps: [Size],
+  options: Options,
+  matching: Set<(Int, Int)>,
+) {
+  require stitched.is_stitching_of(batches, options, (a, b) => matching.has((a, b)))
+  require true_overlaps.size == stitched.seams.size
+
+  claim appear_in_order(
+    new_entries(batches, stitched.seams, true_overlaps, options, (a, b) => matching.has((a, b))),
+    stitched.items,
+  )
+
+  new_entries_appear(stitched, batches, true_overlaps, options, (a, b) => matching.has((a, b)))
+}
+
+// The reliable items of the first batch, and then those that each later one has past its true
+// overlap. That leaves out a batch that was joined by chance, when it had no true overlap to trust.
+spec fn new_entries(
+  batches: [List<Int>],
+  seams: [Seam],
+  true_overlaps: [Size],
+  options: Options,
+  same: pure fn(Int, Int) -> Bool,
+) -> [Int] {
+  batch = batches.last() else return []
+  if batches.size == 1 { return reliable_past(batch, 0, options) }
+
+  i = batches.size - 2
+  earlier = new_entries(batches[..i + 1], seams, true_overlaps, options, same)
+  true_overlap = true_overlaps.get(i) else 0
+  if stitch.is_trusted_overlap(batches[i], batch, true_overlap, options, same)
+      or seams.get(i) is some(:possible_gap) {
+    earlier + reliable_past(batch, true_overlap, options)
+  } else {
+    earlier
+  }
+}
+
+spec fn reliable_past(batch: [Int], count: Size, options: Options) -> [Int] {
+  start = options.ignored_head + count
+  end = batch.size - options.ignored_tail
+  if start < end { batch[start..end] } else { [] }
+}
+
+// Whether `items` holds all of `wanted` in order, with other items allowed between them.
+spec fn appear_in_order(wanted: [Int], items: [Int]) -> Bool {
+  last_wanted = wanted.last() else return true
+  last_item = items.last() else return false
+  rest = items[..items.size - 1]
+  appear_in_order(wanted, rest)
+    or (last_wanted == last_item and appear_in_order(wanted[..wanted.size - 1], rest))
+}
+
+// Suppose that the batches were cut from one feed at `starts`. Wherever two of them truly overlap
+// by enough to trust, that overlap is reported, and they're never put closer together than they
+// were in the feed.
 pub fn join_polls(
   feed: [Int],
   starts: [Size],

@@ -227,6 +227,7 @@ pub spec fn Stitched.keeps_guarantees(
     and (every position in @positions { position <= @positions[@positions.size - 1] })
     and @has_right_verdicts(batches, same)
     and @is_laid_out_by_verdicts(batches)
+    and @keeps_first_copies(batches)
     and @keeps_unjoined_edges(batches)
     and @holds_only_captured_items(batches)
 }
@@ -394,6 +395,23 @@ pub spec fn Stitched.is_laid_out_by_verdicts(self, batches: [List<T>]) -> Bool {
         none => shared == 0
       }
     }
+}
+
+// Whether the list holds a batch's own copy of each reliable item that lies past the reliable items
+// of the batch before.
+pub spec fn Stitched.keeps_first_copies(self, batches: [List<T>]) -> Bool {
+  @positions.size == batches.size and every i, batch in batches {
+    taken = if i == 0 {
+      0
+    } else {
+      @positions[i - 1] + batches[i - 1].size - @options.ignored_tail
+    }
+
+    @positions[i] + batch.size <= @items.size
+      and every j in @options.ignored_head..batch.size - @options.ignored_tail {
+        if @positions[i] + j >= taken { identical(@items[@positions[i] + j], batch[j]) }
+      }
+  }
 }
 
 // Whether the ignored edges are in the list beside each possible gap, and at the list's two ends.

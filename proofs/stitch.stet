@@ -46,6 +46,7 @@ proof fn one_more_batch<T: Owned>(
 
   prove after.has_right_verdicts(batches, same)
   prove after.is_laid_out_by_verdicts(batches)
+  prove after.keeps_first_copies(batches)
   prove after.keeps_unjoined_edges(batches)
   prove after.holds_only_captured_items(batches)
 }
