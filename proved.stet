@@ -59,11 +59,11 @@ pub fn join_then_add_texts(
 pub fn join_by_equality(batches: [List<Int>], options: Options) -> Stitched<Int> {
   claim result.seams.size == max(batches.size - 1, 0)
   claim every i, seam in result.seams {
-    stitch.is_right_verdict(seam, batches[i], batches[i + 1], options, is_equal)
+    stitch.is_right_verdict(seam, batches[i], batches[i + 1], options, (a, b) => a == b)
   }
 
-  stitched = stitch.join(batches, options, is_equal)
-  proof copies_are_interchangeable(stitched, batches, options, is_equal)
+  stitched = stitch.join(batches, options, (a, b) => a == b)
+  proof copies_are_interchangeable(stitched, batches, options, (a, b) => a == b)
   stitched
 }
 
@@ -119,12 +119,6 @@ proof fn copies_are_interchangeable(
 
     prove not stitch.has_hidden_overlap(listed, batches[i], batches[i + 1], options, same)
   }
-}
-
-fn is_equal(a: Int, b: Int) -> Bool {
-  claim result == (a == b)
-
-  a == b
 }
 
 // The harm that must never happen is that a wrong guess swallows entries. Whatever the true
@@ -216,7 +210,13 @@ pub fn join_polls(
       shared = batches[i].size - true_step
       true_overlap = shared - options.ignored_head - options.ignored_tail
       if true_step >= 0 and shared <= batches[i + 1].size and true_overlap >= options.min_overlap {
-        stitch.is_trusted_overlap(batches[i], batches[i + 1], true_overlap, options, is_equal)
+        stitch.is_trusted_overlap(
+          batches[i],
+          batches[i + 1],
+          true_overlap,
+          options,
+          (a, b) => a == b,
+        )
       }
     }
   }
@@ -232,4 +232,65 @@ spec fn are_cut_from(feed: [Int], starts: [Size], batches: [List<Int>], options:
         batch[j] == feed[starts[i] + j]
       }
   }
+}
+
+// If every poll truly overlaps the one before by enough to trust, the list holds the whole stretch
+// of the feed that was polled, in order, however repetitive it is.
+pub proof fn the_feed_comes_back(
+  stitched: Stitched<Int>,
+  feed: [Int],
+  starts: [Size],
+  batches: [List<Int>],
+  options: Options,
+) {
+  require stitched.is_stitching_of(batches, options, (a, b) => a == b), batches.size > 0
+  require are_cut_from(feed, starts, batches, options)
+  require are_polled_in_time(starts, batches, options)
+
+  claim appear_in_order(polled_entries(feed, starts, batches, options), stitched.items)
+
+  true_overlaps =
+    range_list(0, batches.size - 1).map(i => true_overlap_at(starts, batches, options, i))
+  new_entries_appear(stitched, batches, true_overlaps, options, (a, b) => a == b)
+  new_entries_are_the_feed(
+    feed,
+    starts,
+    batches,
+    stitched.seams,
+    true_overlaps,
+    options,
+    batches.size - 1,
+  )
+  prove identical(batches[..batches.size], batches)
+}
+
+// Whether each batch starts and ends no earlier than the one before, and overlaps it enough.
+spec fn are_polled_in_time(starts: [Size], batches: [List<Int>], options: Options) -> Bool {
+  starts.size == batches.size and every i in 0..batches.size - 1 {
+    starts[i] <= starts[i + 1]
+      and starts[i] + batches[i].size <= starts[i + 1] + batches[i + 1].size
+      and true_overlap_at(starts, batches, options, i) >= options.min_overlap
+  }
+}
+
+// How many reliable entries batches i and i + 1 both have.
+spec fn true_overlap_at(starts: [Size], batches: [List<Int>], options: Options, i: Int) -> Int {
+  require 0 <= i < batches.size - 1, starts.size == batches.size
+
+  starts[i] + batches[i].size - options.ignored_tail - (starts[i + 1] + options.ignored_head)
+}
+
+// The feed from the first batch's first reliable entry to the last batch's last one.
+spec fn polled_entries(
+  feed: [Int],
+  starts: [Size],
+  batches: [List<Int>],
+  options: Options,
+) -> [Int] {
+  require 0 < batches.size <= starts.size
+
+  last = batches.size - 1
+  start = starts[0] + options.ignored_head
+  end = starts[last] + batches[last].size - options.ignored_tail
+  if start < end <= feed.size { feed[start..end] } else { [] }
 }

@@ -141,3 +141,48 @@ proof fn more_entries(wanted: [Int], items: [Int], end: Int, from: Int, to: Int)
     more_items(wanted, items, end, to)
   }
 }
+
+proof fn new_entries_are_the_feed(
+  feed: [Int],
+  starts: [Size],
+  batches: [List<Int>],
+  seams: [Seam],
+  true_overlaps: [Size],
+  options: Options,
+  last: Size,
+) {
+  require are_cut_from(feed, starts, batches, options), are_polled_in_time(starts, batches, options)
+  require last < batches.size, true_overlaps.size == batches.size - 1
+  require every i, overlap in true_overlaps {
+    overlap == true_overlap_at(starts, batches, options, i)
+  }
+
+  decreases last
+
+  claim starts[0] <= starts[last]
+  claim new_entries(batches[..last + 1], seams, true_overlaps, options, (a, b) => a == b)
+    == polled_entries(feed, starts, batches[..last + 1], options)
+
+  if last > 0 {
+    new_entries_are_the_feed(feed, starts, batches, seams, true_overlaps, options, last - 1)
+    overlap = true_overlaps[last - 1]
+    prove overlap == true_overlap_at(starts, batches, options, last - 1)
+    prove stitch.is_trusted_overlap(
+      batches[last - 1],
+      batches[last],
+      overlap,
+      options,
+      (a, b) => a == b,
+    )
+    start = starts[0] + options.ignored_head
+    middle = starts[last - 1] + batches[last - 1].size - options.ignored_tail
+    end = starts[last] + batches[last].size - options.ignored_tail
+    prove start < middle <= end <= feed.size
+    prove reliable_past(batches[last], overlap, options) == feed[middle..end]
+    prove identical(batches[..last + 1][..last], batches[..last])
+    prove new_entries(batches[..last], seams, true_overlaps, options, (a, b) => a == b)
+      == feed[start..middle]
+    prove new_entries(batches[..last + 1], seams, true_overlaps, options, (a, b) => a == b)
+      == feed[start..middle] + feed[middle..end]
+  }
+}
