@@ -49,18 +49,33 @@ A `Stitched` has `items`, `positions` and `seams`. Item `j` of batch `i` is at `
 Where batches overlap, an ignored edge gives way to the neighbor's item at that place. Beside a possible gap, and at the two ends of the list, nothing can replace an edge, so those items are still unreliable.
 
 ## Speed
-A seam costs about one comparison for each item, if items seldom repeat: 200,000 batches of 50 took 0.06 s. Long runs of repeats cost up to half the square of the batch size, since each overlap is tested and none is inferred. Two batches of 20,000 equal numbers took 0.1 s, and two of 200,000 took 14 s.
+A seam costs about two comparisons for each item, if items seldom repeat: 200,000 batches of 50 took 0.06 s. Long runs of repeats cost up to half the square of the batch size, since each overlap is tested and none is inferred. Two batches of 20,000 equal numbers took 0.1 s, and two of 200,000 took 14 s.
 
 ## What's proved
-These are proved of `join`, and after each `add` for a caller who always passes the same test, for any options, on Ints and on Texts, with any equality test at all. The code is the same for other types.
-- Every batch, apart from its ignored edges, appears intact at its position: each item there is the batch's own, or one that your test calls the same.
-- Each verdict lists exactly the trusted overlaps between a batch and the one before, as that stands in the list. It's ambiguous just when there are several, and a possible gap just when there are none. None is trusted if the two batches as you gave them have a shorter one. For Ints under a true equality, such as `==` or comparing by a key, that's also proved of the two batches as you gave them.
+These are proved for any options, on Ints and on Texts, with any equality test at all. They hold of what `join` returns. They also hold after every `add`, whether you began with `Stitched.new` or with `join`, as long as you pass the same test each time.
+- Every batch, apart from its ignored edges, appears intact at its position: each item there is the batch's own, or one that your test calls the same. Where reliable items overlap, the list has the first copy.
+- Each verdict lists exactly the trusted overlaps between a batch and the one before, as that stands in the list. It's ambiguous just when there are several, and a possible gap just when there are none. None is trusted if the two batches as you gave them have one that's shorter than them all.
 - A possible gap loses nothing: the two batches share no place, and the edges that face each other are kept.
 - The positions follow from the verdicts, and every item of the list came from a batch that covers its place.
-- For Ints with `==`, if two batches were cut from one feed and truly overlap by enough to trust, that overlap is reported, and they're never put closer together than they were in the feed.
-- It always returns and never panics, if your test does likewise. (A `min_overlap` below 1 or a negative edge panics earlier, where you build the `Options`.)
+- `join` and `add` always return and never panic, if your test does likewise. (A `min_overlap` below 1 or a negative edge panics earlier, where you build the `Options`. That's checked at run time.)
+
+For a caller who polls, `add` never changes an earlier position or verdict, and the only items that it can replace are the last `ignored_tail` of the list. That holds even if the test changes between calls.
+
+These are proved on Ints:
+- No entry goes missing, under any test, for `join` and `add` alike. If a batch's true overlap is long enough to trust and passes your test, or its seam is a possible gap, then each of its new reliable entries has a place of its own in the list, in order.
+- So with `==`, if every poll of a feed truly overlaps the one before by enough to trust, the list holds the whole stretch that was polled, in order, apart from the edges at its two ends.
+- Under a true equality, such as `==` or comparing by a key, each verdict of `join` lists exactly the trusted overlaps between the two batches as you gave them.
+- With `==`, if the batches were cut from one feed, and one truly continues the one before by enough to trust, `join` reports that overlap, and never puts them closer together than they were in the feed.
+
+### Where the proofs stop
+- A batch with no true overlap to trust can still match by chance. It's then joined, and entries can go missing. Only a higher `min_overlap` makes that less likely.
+- An ambiguous seam may repeat entries, and so may a possible gap.
+- Other item types run the same code, but the claims aren't proved for them here. To prove them for yours, claim `is_stitching_of` on a function that calls the package, as proved.stet does.
+- Running out of memory isn't covered, and nor is how long a call takes.
 
 ## What's only tested
-- That the result agrees with a plain version, on all small cases and on generated ones.
-- That polls of a known feed give that feed back, or one that holds all of its entries in order if it's repetitive.
+- That the result agrees with a plain version, on all small cases and on generated ones, under true equalities, tolerances and one-way tests, with and without ignored edges. That covers which of two ignored items is kept where they fall on one place.
+- That a feed of distinct entries comes back with no repeats if it's polled often enough, and has a possible gap just where a poll came too late.
+- The rules above, on bytes and records.
+- That your test is never given an ignored edge.
 - How a verdict prints, the demo, and large inputs (test/large.stet).
