@@ -261,7 +261,6 @@ pub proof fn the_feed_comes_back(
     options,
     batches.size - 1,
   )
-  prove identical(batches[..batches.size], batches)
 }
 
 // Whether each batch starts and ends no earlier than the one before, and overlaps it enough.

@@ -65,6 +65,7 @@ pub fn join<T: Owned + Copy>(
 
   var stitched = Stitched<T>.new(options)
   for done, batch in batches {
+    // The guarantees hold after every batch, and not just at the end.
     invariant stitched.keeps_guarantees(batches[..done], options, same)
 
     spec before = stitched
@@ -165,22 +166,15 @@ fn trusted_overlaps<T>(
   }
 
   shortest = overlaps.first() else return overlaps
-  prove is_trusted_overlap(listed, batch, shortest, options, same)
-  prove every count in 0..shortest { not is_trusted_overlap(listed, batch, count, options, same) }
 
   // Such drift can also hide the true overlap, and using a longer one would then drop entries.
   earlier = without_edges(previous, options)
   hidden = find_overlaps(earlier, later[..shortest - 1], options.min_overlap, same)
-  prove every count: Size {
-    hidden.has(count)
-      == (count < shortest and is_trusted_overlap(previous, batch, count, options, same))
-  }
 
   prove if hidden.first() is some(count) {
     count < shortest and is_trusted_overlap(previous, batch, count, options, same)
   }
 
-  prove hidden.is_empty() == not has_hidden_overlap(listed, previous, batch, options, same)
   if hidden.is_empty() { overlaps } else { [] }
 }
 

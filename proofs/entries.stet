@@ -17,7 +17,6 @@ proof fn new_entries_appear(
   if batches.size > 0 {
     last = batches.size - 1
     new_entries_appear_up_to(stitched, batches, true_overlaps, options, same, last)
-    prove identical(batches[..last + 1], batches)
     entries = new_entries(batches, stitched.seams, true_overlaps, options, same)
     more_items(
       entries,
@@ -59,14 +58,7 @@ proof fn new_entries_appear_up_to(
   )
 
   end = reliable_end(stitched, batches, options, i)
-  prove end <= stitched.items.size
-  if i == 0 {
-    fresh = reliable_past(batches[0], 0, options)
-    prove fresh.size <= end
-    prove fresh == stitched.items[end - fresh.size..end]
-    more_entries([], stitched.items, 0, end - fresh.size, end)
-    prove new_entries(batches[..1], stitched.seams, true_overlaps, options, same) == fresh
-  } else {
+  if i > 0 {
     new_entries_appear_up_to(stitched, batches, true_overlaps, options, same, i - 1)
     earlier = new_entries(batches[..i], stitched.seams, true_overlaps, options, same)
     earlier_end = reliable_end(stitched, batches, options, i - 1)
@@ -74,21 +66,13 @@ proof fn new_entries_appear_up_to(
     seam = stitched.seams[i - 1]
     listed =
       stitched.items[stitched.positions[i - 1]..stitched.positions[i - 1] + batches[i - 1].size]
-    prove stitch.is_safe_verdict(seam, listed, batches[i - 1], batches[i], options, same)
     used_overlap_is_shortest(seam, listed, batches[i - 1], batches[i], true_overlap, options, same)
-    prove earlier_end <= end
-    prove identical(batches[..i + 1][..i], batches[..i])
     if stitch.is_trusted_overlap(batches[i - 1], batches[i], true_overlap, options, same)
         or seam is :possible_gap {
       fresh = reliable_past(batches[i], true_overlap, options)
-      prove earlier_end <= end - fresh.size
-      prove fresh == stitched.items[end - fresh.size..end]
       more_entries(earlier, stitched.items, earlier_end, end - fresh.size, end)
-      prove new_entries(batches[..i + 1], stitched.seams, true_overlaps, options, same)
-        == earlier + fresh
     } else {
       more_items(earlier, stitched.items, earlier_end, end)
-      prove new_entries(batches[..i + 1], stitched.seams, true_overlaps, options, same) == earlier
     }
   }
 }
@@ -109,17 +93,9 @@ proof fn used_overlap_is_shortest(
     options.ignored_head + used + options.ignored_tail <= batch.size
       and if stitch.is_trusted_overlap(previous, batch, count, options, same) { used <= count }
   }
-
-  if seam.overlaps().first() is some(used) {
-    prove not stitch.has_hidden_overlap(listed, previous, batch, options, same)
-    prove stitch.is_right_verdict(seam, listed, batch, options, same)
-    prove stitch.is_trusted_overlap(listed, batch, used, options, same)
-    prove every shorter in 0..used {
-      not stitch.is_trusted_overlap(listed, batch, shorter, options, same)
-    }
-  }
 }
 
+// More items in the list lose nothing that was there.
 proof fn more_items(wanted: [Int], items: [Int], end: Int, later_end: Int) {
   require 0 <= end <= later_end <= items.size, appear_in_order(wanted, items[..end])
   decreases later_end
@@ -129,6 +105,7 @@ proof fn more_items(wanted: [Int], items: [Int], end: Int, later_end: Int) {
   if end < later_end { more_items(wanted, items, end, later_end - 1) }
 }
 
+// A later run of the list can be wanted too.
 proof fn more_entries(wanted: [Int], items: [Int], end: Int, from: Int, to: Int) {
   require 0 <= end <= from <= to <= items.size, appear_in_order(wanted, items[..end])
   decreases to
@@ -142,6 +119,7 @@ proof fn more_entries(wanted: [Int], items: [Int], end: Int, from: Int, to: Int)
   }
 }
 
+// If every poll came in time, the new entries up to the last of them are one stretch of the feed.
 proof fn new_entries_are_the_feed(
   feed: [Int],
   starts: [Size],
@@ -165,24 +143,5 @@ proof fn new_entries_are_the_feed(
 
   if last > 0 {
     new_entries_are_the_feed(feed, starts, batches, seams, true_overlaps, options, last - 1)
-    overlap = true_overlaps[last - 1]
-    prove overlap == true_overlap_at(starts, batches, options, last - 1)
-    prove stitch.is_trusted_overlap(
-      batches[last - 1],
-      batches[last],
-      overlap,
-      options,
-      (a, b) => a == b,
-    )
-    start = starts[0] + options.ignored_head
-    middle = starts[last - 1] + batches[last - 1].size - options.ignored_tail
-    end = starts[last] + batches[last].size - options.ignored_tail
-    prove start < middle <= end <= feed.size
-    prove reliable_past(batches[last], overlap, options) == feed[middle..end]
-    prove identical(batches[..last + 1][..last], batches[..last])
-    prove new_entries(batches[..last], seams, true_overlaps, options, (a, b) => a == b)
-      == feed[start..middle]
-    prove new_entries(batches[..last + 1], seams, true_overlaps, options, (a, b) => a == b)
-      == feed[start..middle] + feed[middle..end]
   }
 }
