@@ -99,6 +99,25 @@ test "a drifting reading that hides the true overlap doesn't let a longer one dr
   expect stitched.seams == [:joined(2), :possible_gap]
 }
 
+test "a seam with several overlaps lists them all, though readings have drifted from the list's" {
+  // The last poll may have nothing new. Its 12 is near the 11 before, but not the list's 10.
+  stitched = join<Int>([[10, 13], [11, 13], [12, 13]], Options { min_overlap: 1 }, is_near)
+  expect stitched.seams == [:joined(2), :ambiguous([1, 2])]
+  expect stitched.items == [10, 13, 13]
+}
+
+test "a seam with several overlaps lists them all, though none fits the list's older copies" {
+  stitched = join<Int>([[13, 10], [13, 11], [12, 12]], Options { min_overlap: 1 }, is_near)
+  expect stitched.seams == [:joined(2), :ambiguous([1, 2])]
+  expect stitched.items == [13, 10, 12, 12]
+}
+
+test "a batch that only matches an older copy in the list is a possible gap, and is kept" {
+  stitched = join<Int>([[10], [11], [9]], Options { min_overlap: 1 }, is_near)
+  expect stitched.seams == [:joined(1), :possible_gap]
+  expect stitched.items == [10, 9]
+}
+
 const one_at_each_edge = Options { min_overlap: 2, ignored_head: 1, ignored_tail: 1 }
 
 test "where batches overlap, their ignored edges give way to reliable items" {
