@@ -121,9 +121,60 @@ proof fn copies_are_interchangeable(
   }
 }
 
-// The harm that must never happen is that a wrong guess swallows entries. Whatever the true
-// overlaps were, and whatever the test, each new entry has a place of its own in the list, in
-// order.
+// One harm that must never happen is that a guess passes for a certainty. Whatever the test, and
+// whatever came earlier, a seam is only called joined if its two batches fit in just that one way.
+pub proof fn no_guess_is_silent(
+  stitched: Stitched<Int>,
+  batches: [List<Int>],
+  i: Size,
+  options: Options,
+  matching: Set<(Int, Int)>,
+) {
+  require stitched.is_stitching_of(batches, options, (a, b) => matching.has((a, b)))
+  require i + 1 < batches.size
+
+  claim if stitched.seams[i] is :joined(overlap) {
+    every count: Size {
+      fits(batches, i, count, options, matching) == (count == overlap)
+    }
+  }
+
+  // If they fit in several ways, the caller is told them all.
+  claim every one: Size {
+    every other: Size {
+      if one != other
+          and fits(batches, i, one, options, matching)
+          and fits(batches, i, other, options, matching) {
+        stitched.seams[i] is :ambiguous(overlaps) and overlaps.has(one)
+      }
+    }
+  }
+
+  // If they fit in none, the caller is told that entries may be missing.
+  claim stitched.seams[i] is :possible_gap
+    or any count: Size { fits(batches, i, count, options, matching) }
+}
+
+// Whether batch i and the next, just as the caller gave them, have this overlap to trust.
+spec fn fits(
+  batches: [List<Int>],
+  i: Size,
+  count: Size,
+  options: Options,
+  matching: Set<(Int, Int)>,
+) -> Bool {
+  i + 1 < batches.size
+    and stitch.is_trusted_overlap(
+      batches[i],
+      batches[i + 1],
+      count,
+      options,
+      (a, b) => matching.has((a, b)),
+    )
+}
+
+// Another harm is that a wrong guess swallows entries. Whatever the true overlaps were, and
+// whatever the test, each new entry has a place of its own in the list, in order.
 pub proof fn no_entry_goes_missing(
   stitched: Stitched<Int>,
   batches: [List<Int>],

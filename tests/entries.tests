@@ -134,3 +134,23 @@ test "no entry goes missing when its reading drifts within a tolerance" (seed: I
     expect listed_ids(stitched) == captured_ids(polls, options)
   }
 }
+
+test "a seam that's called joined is in its true place, however the readings drift" (seed: Int) {
+  var rng = random.new(seed)
+  for _ in 0..20 {
+    options = random_options(edit rng)
+    polls = random_polls(edit rng, least_shared(options))
+    var readings = List.filled_by(polls[polls.size - 1].end, _ => rng.below(4))
+
+    stitched = stitch_polls(polls, options, id => drift(edit readings[id], edit rng), is_near)
+    for i, seam in stitched.seams {
+      true_step = polls[i + 1].start - polls[i].start
+      true_overlap = polls[i].end - polls[i + 1].start - options.ignored_head - options.ignored_tail
+      match seam {
+        :joined(_) => expect stitched.positions[i + 1] - stitched.positions[i] == true_step
+        :ambiguous(overlaps) => expect overlaps.has(true_overlap)
+        :possible_gap => {}
+      }
+    }
+  }
+}
