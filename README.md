@@ -31,7 +31,7 @@ Each batch has to run in the same direction as the batches do, so if a service l
 | `stitch.Stitched<T>.new(options)` | Starts with no batches. |
 | `stitched.add(batch, same)` | Adds one batch as it arrives, with the result that `join` would give. It keeps the batch until the next one comes. |
 
-`same(earlier, later)` is your equality test. It may look at only some fields, or allow a tolerance. With a tolerance, readings can drift away from the older copies that the list holds. An overlap has to match those copies, and if the two batches as you gave them overlap by less than any that does, the seam is a possible gap.
+`same(earlier, later)` is your equality test. It may look at only some fields, or allow a tolerance.
 
 | Option | Meaning |
 |-|-|
@@ -43,10 +43,13 @@ A `Stitched` has `items`, `positions` and `seams`. Item `j` of batch `i` is at `
 | Verdict | Meaning |
 |-|-|
 | `:joined(overlap)` | There's one trusted overlap, of this many matched items. |
-| `:ambiguous(overlaps)` | There are several, listed from the shortest. That one was used, so the list may repeat items here. |
-| `:possible_gap` | There's none. The batch follows the one before, and the ignored edges of both are kept. |
+| `:ambiguous(overlaps)` | There are several, listed from the shortest. That one was used if it could be, so the list may repeat items here. |
+| `:possible_gap` | There's none that can be used. The batch follows the one before, and the ignored edges of both are kept. |
 
 Where batches overlap, an ignored edge gives way to the neighbor's item at that place. Beside a possible gap, and at the two ends of the list, nothing can replace an edge, so those items are still unreliable.
+
+### With a tolerance
+Overlaps are found between the two batches as you gave them. But the list keeps the first copy of each item, and later readings can drift too far from that to pass your test. If the shortest overlap doesn't fit the list's copies, no overlap is used, and the list repeats the items that the batches share. The seam is then a possible gap if that was its only overlap. If it has several, it's ambiguous and lists them all, as usual.
 
 ## Speed
 A seam costs about two comparisons for each item, if items seldom repeat: 200,000 batches of 50 took 0.06 s. Long runs of repeats cost up to half the square of the batch size, since each overlap is tested and none is inferred. Two batches of 20,000 equal numbers took 0.1 s, and two of 200,000 took 14 s.
@@ -54,9 +57,9 @@ A seam costs about two comparisons for each item, if items seldom repeat: 200,00
 ## What's proved
 These are proved for any options, on Ints and on Texts, with any equality test at all. They hold of what `join` returns. They also hold after every `add`, whether you began with `Stitched.new` or with `join`, as long as you pass the same test each time.
 - Every batch, apart from its ignored edges, appears intact at its position: each item there is the batch's own, or one that your test calls the same. Where reliable items overlap, the list has the first copy.
-- Each verdict lists exactly the trusted overlaps between a batch and the one before, as that stands in the list. It's ambiguous just when there are several, and a possible gap just when there are none. None is trusted if the two batches as you gave them have one that's shorter than them all.
+- A seam is ambiguous just when its two batches, as you gave them, have several trusted overlaps, and it lists exactly those. It's joined just when they have only one, and that fits the list's copies too. Otherwise it's a possible gap.
 - A possible gap loses nothing: the two batches share no place, and the edges that face each other are kept.
-- The positions follow from the verdicts, and every item of the list came from a batch that covers its place.
+- Each batch is placed by its shortest overlap, or by none if that doesn't fit the list's copies. Every item of the list came from a batch that covers its place.
 - `join` and `add` always return and never panic, if your test does likewise. (A `min_overlap` below 1 or a negative edge panics earlier, where you build the `Options`. That's checked at run time.)
 
 For a caller who polls, `add` never changes an earlier position or verdict, and the only items that it can replace are the last `ignored_tail` of the list. That holds even if the test changes between calls.
@@ -76,6 +79,7 @@ These are proved on Ints:
 ## What's only tested
 - That the result agrees with a plain version, on all small cases and on generated ones, under true equalities, tolerances and one-way tests, with and without ignored edges. That covers which of two ignored items is kept where they fall on one place.
 - That a feed of distinct entries comes back with no repeats if it's polled often enough, and has a possible gap just where a poll came too late.
+- That a joined seam is in its true place when readings drift within a tolerance.
 - The rules above, on bytes and records.
 - That your test is never given an ignored edge.
 - How a verdict prints, the demo, and large inputs (test/large.stet).

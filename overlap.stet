@@ -31,7 +31,8 @@ pub fn find_overlaps<T>(
   counts
 }
 
-fn overlaps_by<T>(earlier: [T], later: [T], count: Size, same: pure fn(T, T) -> Bool) -> Bool {
+// Whether the last `count` items of `earlier` match as many first items of `later`.
+pub fn overlaps_by<T>(earlier: [T], later: [T], count: Size, same: pure fn(T, T) -> Bool) -> Bool {
   require count <= earlier.size and count <= later.size
 
   claim result == is_overlap(earlier, later, count, same)

@@ -116,8 +116,6 @@ proof fn copies_are_interchangeable(
       stitch.is_trusted_overlap(listed, batches[i + 1], count, options, same)
         == stitch.is_trusted_overlap(batches[i], batches[i + 1], count, options, same)
     }
-
-    prove not stitch.has_hidden_overlap(listed, batches[i], batches[i + 1], options, same)
   }
 }
 

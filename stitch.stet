@@ -6,7 +6,7 @@ must not panic
 
 part proofs/stitch
 
-import ./overlap { find_overlaps }
+import ./overlap { find_overlaps, overlaps_by }
 
 // An overlap of no items would fit anywhere, so it's never trusted.
 pub type MinOverlap = Int where it >= 1
@@ -25,9 +25,11 @@ pub type Seam =
   // There's one trusted overlap.
   | joined(Size)
   // There are several, listed from the shortest. That one was used, since a wrong guess then
-  // repeats items, where a longer one would drop them.
+  // repeats items, where a longer one would drop them. If it doesn't fit the older copies that the
+  // list holds, none was used, and all of the batch's reliable items were added.
   | ambiguous(List<Size>)
-  // There's none, so items may be missing here. The batch was put whole after the one before.
+  // There's none, or just one that doesn't fit those copies, so items may be missing here. The
+  // batch was put whole after the one before.
   | possible_gap
 
 Seam is Shown {
@@ -49,7 +51,7 @@ pub type Stitched<T: Owned> {
   pub readonly items: List<T>,
   pub readonly positions: List<Size>,
   pub readonly seams: List<Seam>,
-} where positions.is_empty() or positions[positions.size - 1] <= items.size
+} where positions.is_empty() or positions[positions.size - 1] + last_batch.size <= items.size
   claim @seams.size == max(@positions.size - 1, 0)
   claim if @positions.is_empty() { @items.is_empty() }
 
@@ -67,6 +69,7 @@ pub fn join<T: Owned + Copy>(
   for done, batch in batches {
     // The guarantees hold after every batch, and not just at the end.
     invariant stitched.keeps_guarantees(batches[..done], options, same)
+    invariant stitched.last_batch.is_empty()
 
     spec before = stitched
 
@@ -115,67 +118,75 @@ fn Stitched.add_after<T: Owned + Copy>(
   batch: [T],
   same: pure fn(T, T) -> Bool,
 ) {
+  require @last_batch.is_empty()
+  require if @positions.last() is some(start) { start + previous.size <= @items.size }
+
   claim @is_one_batch_after(old self, previous, batch, same)
 
   var covered = 0  // How many of the batch's first items the list already has a place for.
   if @positions.last() is some(start) {
-    overlaps = trusted_overlaps(@items[start..], previous, batch, @options, same)
-    if overlaps.first() is some(shortest) {
+    overlaps = trusted_overlaps(previous, batch, @options, same)
+    used = overlap_to_use(overlaps, @items[start..], batch, @options, same)
+    seam = verdict(overlaps, used)
+    if seam is not :possible_gap {
       @items.truncate(@items.size - @options.ignored_tail)
-      covered = @options.ignored_head + shortest
+      covered = @options.ignored_head + used
     }
 
-    @seams.push(verdict(overlaps))
+    @seams.push(seam)
   }
 
   @positions.push(@items.size - covered)
   @items.extend(batch[covered..])
 }
 
-// Returns the ways in which a batch can continue the one before, which is `listed` as it stands in
-// the list and `previous` as it was given.
+// Returns the ways in which a batch can continue the one before, from the shortest.
 fn trusted_overlaps<T>(
-  listed: [T],
   previous: [T],
   batch: [T],
   options: Options,
   same: pure fn(T, T) -> Bool,
 ) -> List<Size> {
-  claim if has_hidden_overlap(listed, previous, batch, options, same) {
-    result.is_empty()
-  } else {
-    every count: Size {
-      result.has(count) == is_trusted_overlap(listed, batch, count, options, same)
-    }
+  claim every count: Size {
+    result.has(count) == is_trusted_overlap(previous, batch, count, options, same)
   }
 
   claim every count in result {
-    options.ignored_head + count + options.ignored_tail <= min(listed.size, batch.size)
+    count >= options.min_overlap
+      and options.ignored_head + count + options.ignored_tail <= min(previous.size, batch.size)
   }
 
   claim every i in 0..result.size {
     every j in 0..i { result[j] < result[i] }
   }
 
-  // The batch is compared with the copies that the list holds. Otherwise a test with a tolerance
-  // could drift away from the list.
-  later = without_edges(batch, options)
-  overlaps = find_overlaps(without_edges(listed, options), later, options.min_overlap, same)
-  prove every count: Size {
-    overlaps.has(count) == is_trusted_overlap(listed, batch, count, options, same)
-  }
-
-  shortest = overlaps.first() else return overlaps
-
-  // Such drift can also hide the true overlap, and using a longer one would then drop entries.
   earlier = without_edges(previous, options)
-  hidden = find_overlaps(earlier, later[..shortest - 1], options.min_overlap, same)
+  later = without_edges(batch, options)
+  find_overlaps(earlier, later, options.min_overlap, same)
+}
 
-  prove if hidden.first() is some(count) {
-    count < shortest and is_trusted_overlap(previous, batch, count, options, same)
+// Returns the shortest overlap, or 0 if there's none or it doesn't fit `listed`, which is the batch
+// before as it stands in the list. With a tolerance, readings can drift away from the older copies
+// there. The batch then wouldn't be intact on top of them, and a longer overlap could drop entries.
+fn overlap_to_use<T>(
+  overlaps: [Size],
+  listed: [T],
+  batch: [T],
+  options: Options,
+  same: pure fn(T, T) -> Bool,
+) -> Size {
+  require if overlaps.first() is some(shortest) {
+    shortest >= options.min_overlap
+      and options.ignored_head + shortest + options.ignored_tail <= min(listed.size, batch.size)
   }
 
-  if hidden.is_empty() { overlaps } else { [] }
+  claim result == 0 or overlaps.first() == result
+  claim result == used_overlap(overlaps, listed, batch, options, same)
+
+  shortest = overlaps.first() else return 0
+  earlier = without_edges(listed, options)
+  later = without_edges(batch, options)
+  if overlaps_by(earlier, later, shortest, same) { shortest } else { 0 }
 }
 
 // Returns a batch's reliable items. One that's too short for both of its edges has none.
@@ -184,12 +195,9 @@ fn without_edges<T>(batch: [T], options: Options) -> [T] {
   if options.ignored_head <= end { batch[options.ignored_head..end] } else { batch[..0] }
 }
 
-fn verdict(take overlaps: List<Size>) -> Seam {
-  match overlaps.size {
-    0 => :possible_gap
-    1 => :joined(overlaps[0])
-    else => :ambiguous(overlaps)
-  }
+fn verdict(take overlaps: List<Size>, used: Size) -> Seam {
+  if overlaps.size > 1 { return :ambiguous(overlaps) }
+  if used > 0 { :joined(used) } else { :possible_gap }
 }
 
 // The claims above are written in these terms, which are never compiled.
@@ -220,7 +228,7 @@ pub spec fn Stitched.keeps_guarantees(
     and (every i, batch in batches { is_intact_at(@items, @positions[i], batch, options, same) })
     and (every position in @positions { position <= @positions[@positions.size - 1] })
     and @has_right_verdicts(batches, same)
-    and @is_laid_out_by_verdicts(batches)
+    and @is_laid_out_by_verdicts(batches, same)
     and @keeps_first_copies(batches)
     and @keeps_unjoined_edges(batches)
     and @holds_only_captured_items(batches)
@@ -272,24 +280,20 @@ pub spec fn is_right_verdict<T: Exact>(
     }
 }
 
-// Whether a batch overlaps the one before, as that was given, by less than any overlap that it has
-// with the list's copies. That takes a test whose matches don't chain.
-pub spec fn has_hidden_overlap<T: Exact>(
+// How many reliable items a batch shares with the list, which holds the batch before as `listed`.
+pub spec fn used_overlap<T: Exact>(
+  overlaps: [Size],
   listed: [T],
-  previous: [T],
   batch: [T],
   options: Options,
   same: pure fn(T, T) -> Bool,
-) -> Bool {
-  any count: Size {
-    is_trusted_overlap(previous, batch, count, options, same) and every shorter in 0..count + 1 {
-      not is_trusted_overlap(listed, batch, shorter, options, same)
-    }
-  }
+) -> Int {
+  shortest = overlaps.first() else return 0
+  if is_trusted_overlap(listed, batch, shortest, options, same) { shortest } else { 0 }
 }
 
-// Whether a verdict is right for the list's copies of the batch before, or is a possible gap if
-// those hide an overlap.
+// Whether a verdict is right for the two batches as they were given, except that a lone overlap is
+// a possible gap if it doesn't fit the list's copies. That takes a test whose matches don't chain.
 pub spec fn is_safe_verdict<T: Exact>(
   seam: Seam,
   listed: [T],
@@ -300,10 +304,19 @@ pub spec fn is_safe_verdict<T: Exact>(
 ) -> Bool {
   opaque
 
-  if has_hidden_overlap(listed, previous, batch, options, same) {
-    seam is :possible_gap
+  if seam is :possible_gap {
+    every count: Size {
+      if is_trusted_overlap(previous, batch, count, options, same) {
+        not is_trusted_overlap(listed, batch, count, options, same) and every other: Size {
+          if other != count {
+            not is_trusted_overlap(previous, batch, other, options, same)
+          }
+        }
+      }
+    }
   } else {
-    is_right_verdict(seam, listed, batch, options, same)
+    is_right_verdict(seam, previous, batch, options, same)
+      and if seam is :joined(only) { is_trusted_overlap(listed, batch, only, options, same) }
   }
 }
 
@@ -332,7 +345,8 @@ pub spec fn Stitched.is_one_batch_after(
     })
     and if @seams.last() is some(seam) and seam is not :possible_gap {
       kept = before.items.size - @options.ignored_tail
-      covered = @options.ignored_head + seam.overlaps()[0]
+      listed = before.items[before.positions[before.positions.size - 1]..]
+      covered = @options.ignored_head + used_overlap(seam.overlaps(), listed, batch, @options, same)
       kept >= 0
         and covered <= batch.size
         and identical(@items, before.items[..kept] + batch[covered..])
@@ -377,17 +391,26 @@ pub spec fn Stitched.has_right_verdicts(
 }
 
 // Whether the batches run from one end of the list to the other, and each shares with the one
-// before just the shortest reported overlap and the edges around it, or nothing at a possible gap.
-pub spec fn Stitched.is_laid_out_by_verdicts(self, batches: [List<T>]) -> Bool {
+// before just the overlap that's used and the edges around it, or nothing at a possible gap.
+pub spec fn Stitched.is_laid_out_by_verdicts(
+  self,
+  batches: [List<T>],
+  same: pure fn(T, T) -> Bool,
+) -> Bool {
   last = batches.size - 1
   @positions.size == batches.size
     and (last < 0 or @positions[0] == 0 and @positions[last] + batches[last].size == @items.size)
     and every i, seam in @seams {
-      shared = @positions[i] + batches[i].size - @positions[i + 1]
-      match seam.overlaps().first() {
-        some(shortest) => shared == @options.ignored_head + shortest + @options.ignored_tail
-        none => shared == 0
-      }
+      end = @positions[i] + batches[i].size
+      shared = end - @positions[i + 1]
+      end <= @items.size
+        and if seam is :possible_gap {
+          shared == 0
+        } else {
+          listed = @items[@positions[i]..end]
+          used = used_overlap(seam.overlaps(), listed, batches[i + 1], @options, same)
+          shared == @options.ignored_head + used + @options.ignored_tail
+        }
     }
 }
 

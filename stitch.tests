@@ -96,7 +96,7 @@ test "a drifting reading that hides the true overlap doesn't let a longer one dr
   for batch in batches[joined..] { stitched.add(batch, is_near) }
 
   expect stitched.items == [3, 0, 2, 0]
-  expect stitched.seams == [:joined(2), :possible_gap]
+  expect stitched.seams == [:joined(2), :ambiguous([1, 2])]
 }
 
 test "a seam with several overlaps lists them all, though readings have drifted from the list's" {
@@ -156,6 +156,14 @@ test "a tolerance applies to the reliable items, and the first copy of each is k
   expect stitched.items == [-1, 10, 20, 30, 40, 50, -6]
   expect stitched.positions == [0, 1, 2]
   expect stitched.seams == [:joined(2), :joined(2)]
+}
+
+test "at an ambiguous seam where no overlap fits the list's copies, the edges still give way" {
+  batches: List<List<Int>> = [[-1, 13, 10, -2], [-3, 13, 11, -4], [-5, 12, 12, -6]]
+  stitched = join(batches, Options { ..one_at_each_edge, min_overlap: 1 }, is_near)
+  expect stitched.items == [-1, 13, 10, 12, 12, -6]
+  expect stitched.positions == [0, 0, 2]
+  expect stitched.seams == [:joined(2), :ambiguous([1, 2])]
 }
 
 test "a one-way test is given the earlier of two reliable items first" {

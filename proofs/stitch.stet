@@ -45,7 +45,7 @@ proof fn one_more_batch<T: Owned>(
   }
 
   prove after.has_right_verdicts(batches, same)
-  prove after.is_laid_out_by_verdicts(batches)
+  prove after.is_laid_out_by_verdicts(batches, same)
   prove after.keeps_first_copies(batches)
   prove after.keeps_unjoined_edges(batches)
   prove after.holds_only_captured_items(batches)
@@ -71,7 +71,4 @@ proof fn tail_is_ignored<T: Exact>(
     is_trusted_overlap(listed, batch, count, options, same)
       == is_trusted_overlap(replaced, batch, count, options, same)
   }
-
-  prove has_hidden_overlap(listed, previous, batch, options, same)
-    == has_hidden_overlap(replaced, previous, batch, options, same)
 }

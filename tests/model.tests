@@ -84,20 +84,26 @@ fn plain_join(batches: [List<Item>], options: Options, matching: Matching) -> An
   var positions = List<Int>(), seams = List<Seam>()
   if not batches.is_empty() { positions.push(0) }
   for i in 1..batches.size {
-    // As NOTES.md says, the batch before is taken as it stands in the list.
+    found = continuations(batches[i - 1], batches[i], options, matching)
+
+    // As NOTES.md says, the latest is only used if it also fits the copies that are in the list.
     listed = paint(batches[..i], positions, options)
-    var found = continuations(listed[positions[i - 1]..], batches[i], options, matching)
+    fitting = continuations(listed[positions[i - 1]..], batches[i], options, matching)
+    size = batches[i - 1].size
+    (offset, seam) = match found {
+      [only] if fitting.has(only) => (only.0, Seam.joined(only.1))
+      [] | [_] => (size, Seam.possible_gap)
+      [latest, ..] => {
+        past_reliable = size - options.ignored_tail - options.ignored_head
+        (
+          if fitting.has(latest) { latest.0 } else { past_reliable },
+          Seam.ambiguous(found.map(way => way.1)),
+        )
+      }
+    }
 
-    // None of those is trusted if the batch before, as it was given, can be continued further on.
-    given = continuations(batches[i - 1], batches[i], options, matching)
-    if given.any(further => found.all(way => way.0 < further.0)) { found.clear() }
-
-    positions.push(positions[i - 1] + (found.first()?.0 else batches[i - 1].size))
-    seams.push(match found {
-      [] => :possible_gap
-      [only] => :joined(only.1)
-      else => :ambiguous(found.map(way => way.1))
-    })
+    positions.push(positions[i - 1] + offset)
+    seams.push(seam)
   }
 
   Answer { items: paint(batches, positions, options), positions, seams }
