@@ -238,6 +238,7 @@ pub fn join_polls(
   batches: [List<Int>],
   options: Options,
 ) -> Stitched<Int> {
+  claim result.seams.size == max(batches.size - 1, 0)
   claim if are_cut_from(feed, starts, batches, options) {
     every i, seam in result.seams {
       true_step = starts[i + 1] - starts[i]
