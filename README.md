@@ -52,7 +52,7 @@ Where batches overlap, an ignored edge gives way to the neighbor's item at that 
 Overlaps are found between the two batches as you gave them. But the list keeps the first copy of each item, and later readings can drift too far from that to pass your test. If the shortest overlap doesn't fit the list's copies, no overlap is used, and the list repeats the items that the batches share. The seam is then a possible gap if that was its only overlap. If it has several, it's ambiguous and lists them all, as usual.
 
 ## Speed
-A seam costs about two comparisons for each item, if items seldom repeat: 200,000 batches of 50 took 0.06 s. Long runs of repeats cost up to half the square of the batch size, since each overlap is tested and none is inferred. Two batches of 20,000 equal numbers took 0.1 s, and two of 200,000 took 14 s.
+A seam costs one to three comparisons for each item, if items seldom repeat: 200,000 batches of 50 took 0.06 s. Long runs of repeats cost up to half the square of the batch size, since each overlap is tested and none is inferred. Two batches of 20,000 equal numbers took 0.1 s, and two of 200,000 took 14 s.
 
 ## What's proved
 These are proved for any options, on Ints and on Texts, with any equality test at all. They hold of what `join` returns. They also hold after every `add`, whether you began with `Stitched.new` or with `join`, as long as you pass the same test each time.
