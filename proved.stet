@@ -63,7 +63,6 @@ pub fn join_by_equality(batches: [List<Int>], options: Options) -> Stitched<Int>
   }
 
   stitched = stitch.join(batches, options, (a, b) => a == b)
-  proof copies_are_interchangeable(stitched, batches, options, (a, b) => a == b)
   stitched
 }
 

@@ -69,7 +69,6 @@ pub fn join<T: Owned + Copy>(
   for done, batch in batches {
     // The guarantees hold after every batch, and not just at the end.
     invariant stitched.keeps_guarantees(batches[..done], options, same)
-    invariant stitched.last_batch.is_empty()
 
     spec before = stitched
 

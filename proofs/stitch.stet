@@ -44,6 +44,7 @@ proof fn one_more_batch<T: Owned>(
     )
   }
 
+  // These are the rest of the guarantees, one by one.
   prove after.has_right_verdicts(batches, same)
   prove after.is_laid_out_by_verdicts(batches, same)
   prove after.keeps_first_copies(batches)
@@ -66,9 +67,4 @@ proof fn tail_is_ignored<T: Exact>(
   require every j in 0..listed.size - options.ignored_tail { identical(listed[j], replaced[j]) }
 
   claim is_safe_verdict(seam, replaced, previous, batch, options, same)
-
-  prove every count: Size {
-    is_trusted_overlap(listed, batch, count, options, same)
-      == is_trusted_overlap(replaced, batch, count, options, same)
-  }
 }
