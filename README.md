@@ -71,7 +71,7 @@ These are proved on Ints:
 - With `==`, if the batches were cut from one feed, and one truly continues the one before by enough to trust, `join` reports that overlap, and never puts them closer together than they were in the feed.
 
 ### Where the proofs stop
-- A batch with no true overlap to trust can still match by chance. It's then joined, and entries can go missing. Only a higher `min_overlap` makes that less likely.
+- A batch with no true overlap to trust can still match by chance. It's then joined or ambiguous, and entries can go missing. Only a higher `min_overlap` makes that less likely.
 - An ambiguous seam may repeat entries, and so may a possible gap.
 - Other item types run the same code, but the claims aren't proved for them here. To prove them for yours, claim `is_stitching_of` on a function that calls the package, as proved.stet does.
 - Running out of memory isn't covered, and nor is how long a call takes.
@@ -79,7 +79,7 @@ These are proved on Ints:
 ## What's only tested
 - That the result agrees with a plain version, on all small cases and on generated ones, under true equalities, tolerances and one-way tests, with and without ignored edges. That covers which of two ignored items is kept where they fall on one place.
 - That a feed of distinct entries comes back with no repeats if it's polled often enough, and has a possible gap just where a poll came too late.
-- That a joined seam is in its true place when readings drift within a tolerance.
+- That a joined seam is in its true place when polls come often enough and readings drift within a tolerance.
 - The rules above, on bytes and records.
 - That your test is never given an ignored edge.
 - How a verdict prints, the demo, and large inputs (test/large.stet).
