@@ -1,5 +1,7 @@
 #!/bin/sh
-# Installs the package into a new project, as a user does. It runs in the package's folder.
+# Installs and uses the package from other projects, as README.md says to. A dependency's guards are
+# proved from less than a project's own are, so no other check here can tell whether that works.
+# It runs in the package's folder.
 set -eu
 
 package=$PWD
@@ -7,12 +9,83 @@ work=$(mktemp -d)
 trap 'rm -rf "$work"' EXIT
 
 fail() {
-  echo "$1" >&2
+  echo "In the project \"${PWD##*/}\", $1" >&2
   cat "$work/log" >&2
   exit 1
 }
 
-stet new "$work/empty" tool empty > /dev/null
-cd "$work/empty"
-stet add "$package" local/stitch > "$work/log" 2>&1 || fail "The install exited with $?."
-if grep -q -e 'error:' -e 'NOT PROVED' "$work/log"; then fail "The install printed an error."; fi
+new_project() {
+  stet new "$work/$1" tool empty > /dev/null
+  cd "$work/$1"
+}
+
+# Runs a command of stet's, which has to pass with no error.
+passes() {
+  stet "$@" > "$work/log" 2>&1 || fail "stet $1 exited with $?:"
+  if grep -q -e 'error:' -e 'NOT PROVED' "$work/log"; then fail "stet $1 printed an error:"; fi
+  grep -q "^$1: passed" "$work/log" || fail "stet $1 didn't say that it passed:"
+}
+
+# Builds and runs the project's program, which has to print just these lines.
+prints() {
+  passes build
+  tmp/main > "$work/log" 2>&1 || fail "the program exited with $?:"
+  printf '%s\n' "$@" | cmp -s - "$work/log" || fail "the program printed something else:"
+}
+
+# The install step and the example are read from README.md, so that those are what's tested.
+install_as_in_readme() {
+  name=$(sed -n 's|.*`stet add PATH/TO/THIS/FOLDER \([^`]*\)`.*|\1|p' "$package/README.md")
+  passes add "$package" "$name"
+}
+
+write_readme_example() {
+  awk '/^```$/ && inside { exit } inside; /^```stet$/ { inside = 1 }' "$package/README.md" \
+    > src/main.stet
+}
+
+run_readme_example() {
+  prints "a b c d e f x y" "may be missing entries before 6"
+}
+
+new_project install_first
+install_as_in_readme
+write_readme_example
+run_readme_example
+
+new_project example_first
+write_readme_example
+install_as_in_readme
+run_readme_example
+
+# The package's guards are proved again for each of a user's types and tests.
+new_project other_types
+install_as_in_readme
+cat > src/main.stet << 'END'
+must not panic
+
+import local/stitch { Options, Stitched }
+
+data Post { words: Text, likes: Int }
+
+fn use_every_call<T: Owned + Copy>(batch: List<T>, same: pure fn(T, T) -> Bool) {
+  options = Options { min_overlap: 1 }
+  var joined = stitch.join([batch, batch], options, same)
+  joined.add(batch, same)
+
+  var added = Stitched<T>.new(options)
+  added.add(joined.items, same)
+  added.add(batch, same)
+  Console.print("{added.items.size} {added.seams}")
+}
+
+fn main() {
+  use_every_call<Int>([1, 2, 3], (a, b) => a == b)
+  use_every_call<F64>([1.0, 5.0], (a, b) => (a - b).abs() <= 0.5)
+  use_every_call<Text>(["a", "a"], (a, b) => b.starts_with(a))
+  use_every_call<Post>([Post { words: "hi", likes: 0 }], (a, b) => a.words == b.words)
+}
+END
+passes prove
+prints "3 [joined (overlap 3)]" "2 [joined (overlap 2)]" "5 [ambiguous (overlaps [1, 2])]" \
+  "1 [joined (overlap 1)]"
