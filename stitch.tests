@@ -66,6 +66,15 @@ test "a borrowed slice can be added as a batch" {
   expect stitched.items == "abcde".bytes
 }
 
+test "a batch can be added to what join returns" {
+  var stitched =
+    join<Int>([[1, 2, 3, 4], [3, 4, 5, 6]], Options { min_overlap: 2 }, (a, b) => a == b)
+  stitched.add([5, 6, 7], (a, b) => a == b)
+  expect stitched.items == [1, 2, 3, 4, 5, 6, 7]
+  expect stitched.positions == [0, 2, 4]
+  expect stitched.seams == [:joined(2), :joined(2)]
+}
+
 data Post { words: Text, likes: Int }
 
 test "the caller's test decides what's the same, and the first copy is kept" {
@@ -116,6 +125,23 @@ test "a batch that only matches an older copy in the list is a possible gap, and
   stitched = join<Int>([[10], [11], [9]], Options { min_overlap: 1 }, is_near)
   expect stitched.seams == [:joined(1), :possible_gap]
   expect stitched.items == [10, 9]
+}
+
+test "a batch that's added after join is judged by join's last batch as it was given" {
+  var stitched = join<Int>([[10, 13], [11, 13]], Options { min_overlap: 1 }, is_near)
+  stitched.add([12, 13], is_near)
+  expect stitched.items == [10, 13, 13]
+  expect stitched.positions == [0, 0, 1]
+  expect stitched.seams == [:joined(2), :ambiguous([1, 2])]
+}
+
+test "readings that are added one at a time give a possible gap once they drift too far" {
+  var stitched = Stitched<Int>.new(Options { min_overlap: 1 })
+  for reading in [10, 11, 12] { stitched.add([reading], is_near) }
+
+  expect stitched.items == [10, 12]
+  expect stitched.positions == [0, 0, 1]
+  expect stitched.seams == [:joined(1), :possible_gap]
 }
 
 const one_at_each_edge = Options { min_overlap: 2, ignored_head: 1, ignored_tail: 1 }
