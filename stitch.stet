@@ -122,6 +122,9 @@ fn Stitched.add_after<T: Owned + Copy>(
 
   claim @is_one_batch_after(old self, previous, batch, same)
 
+  // The claim above says this too, but `stet add` needs it in short, to prove the callers' guards.
+  claim @positions.last() is some(start) and start + batch.size == @items.size
+
   var covered = 0  // How many of the batch's first items the list already has a place for.
   if @positions.last() is some(start) {
     overlaps = trusted_overlaps(previous, batch, @options, same)
