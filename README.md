@@ -51,6 +51,13 @@ Where batches overlap, an ignored edge gives way to the neighbor's item at that 
 ### With a tolerance
 Overlaps are found between the two batches as you gave them. But the list keeps the first copy of each item, and later readings can drift too far from that to pass your test. If the shortest overlap doesn't fit the list's copies, no overlap is used, and the list repeats the items that the batches share. The seam is then a possible gap if that was its only overlap. If it has several, it's ambiguous and lists them all, as usual.
 
+## What these choices cost
+- **An ambiguous seam uses its shortest overlap.** So a feed of equal entries grows on every poll, even if nothing is new. With a minimum of 1, four polls of [7, 7, 7] give nine items.
+- **An overlap below the minimum isn't listed, and doesn't make a seam ambiguous.** So if that's the true one, a longer chance match is called joined, and entries are lost with no warning. With a minimum of 2, the feed [1, 7, 7, 7, 2] polled as [1, 7, 7] and [7, 7, 2] comes back as [1, 7, 7, 2].
+- **Ignored edges are kept beside a possible gap and at the list's two ends.** So the list can hold unreliable items there, such as a half-written line, and nothing in `items` marks them.
+- **A lone overlap that doesn't fit the list's copies is a possible gap.** So the verdict doesn't tell drift from a real gap, and the shared items repeat. With a minimum of 1 and numbers the same if within 1, one entry read as [10], [11] and [12] gives [10, 12], with a possible gap before the 12.
+- **An empty or very short poll isn't skipped over.** A batch with fewer reliable items than the minimum has a possible gap on each side, and its neighbors' shared items appear twice. [1, 2, 3], [] and [2, 3, 4] give [1, 2, 3, 2, 3, 4], though nothing was missed.
+
 ## Speed
 A seam costs one to three comparisons for each item, if items seldom repeat: 200,000 batches of 50 took 0.06 s. Long runs of repeats cost up to half the square of the batch size, since each overlap is tested and none is inferred. Two batches of 20,000 equal numbers took 0.1 s, and two of 200,000 took 14 s.
 
@@ -82,4 +89,5 @@ These are proved on Ints:
 - That a joined seam is in its true place when polls come often enough and readings drift within a tolerance.
 - The rules above, on bytes and records.
 - That your test is never given an ignored edge.
+- That the package installs into a new project, and that the example above then runs as shown (test/install.sh).
 - How a verdict prints, the demo, and large inputs (test/large.stet).

@@ -39,6 +39,16 @@ test "an overlap that's too short to trust is a possible gap, and both batches a
   expect stitched.seams == [:possible_gap]
 }
 
+test "a feed of equal entries grows on every poll" {
+  expect join_words(["777", "777", "777", "777"], Options { min_overlap: 1 }).items.size == 9
+}
+
+test "an overlap below the minimum isn't listed, and doesn't make a seam ambiguous" {
+  stitched = join_words(["177", "772"], Options { min_overlap: 2 })
+  expect stitched.items == "1772".bytes
+  expect stitched.seams == [:joined(2)]
+}
+
 test "the largest minimum trusts nothing" {
   stitched = join_words(["ab", "ab"], Options { min_overlap: Int.max_value() })
   expect stitched.seams == [:possible_gap]
