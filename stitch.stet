@@ -11,6 +11,8 @@ import ./overlap { find_overlaps, overlaps_by }
 // An overlap of no items would fit anywhere, so it's never trusted.
 pub type MinOverlap = Int where it >= 1
 
+pub type LookBack = Int where it >= 0
+
 pub data Options {
   // The fewest items that have to match for an overlap to be trusted.
   min_overlap: MinOverlap,
@@ -18,9 +20,12 @@ pub data Options {
   // compared, so they don't count toward an overlap.
   ignored_head: Size = 0,
   ignored_tail: Size = 0,
+  // Above 0, an empty batch is set aside.
+  look_back: LookBack = 0,
 }
 
-// The verdict on how a batch continues the one before. An overlap is a count of matched items.
+// The verdict on how a batch continues its lead, which is the latest earlier batch that wasn't set
+// aside. An overlap is a count of matched items.
 pub type Seam =
   // There's one trusted overlap.
   | joined(Size)
@@ -29,8 +34,10 @@ pub type Seam =
   // list holds, none was used, and all of the batch's reliable items were added.
   | ambiguous(List<Size>)
   // There's none, or just one that doesn't fit those copies, so items may be missing here. The
-  // batch was put whole after the one before.
+  // batch was put whole at the list's end.
   | possible_gap
+  // The batch has no items, and was set aside. That takes a look-back above 0.
+  | empty
 
 Seam is Shown {
   fn text(self) -> Text {
@@ -38,20 +45,22 @@ Seam is Shown {
       :joined(overlap) => "joined (overlap {overlap})"
       :ambiguous(overlaps) => "ambiguous (overlaps {overlaps})"
       :possible_gap => "possible gap"
+      :empty => "empty"
     }
   }
 }
 
 // The batches so far, as one list. Item j of batch i is at `items[positions[i] + j]`, and
-// `seams[i]` lies between batches i and i + 1.
+// `seams[i]` lies between batch i + 1 and its lead.
 pub type Stitched<T: Owned> {
   options: Options,
-  // The latest batch as it was given. Where it overlaps the one before, `items` has older copies.
-  last_batch: List<T>,
+  // The next batch's lead, as it was given. It ends where `items` does, which may have older
+  // copies.
+  lead: List<T>,
   pub readonly items: List<T>,
   pub readonly positions: List<Size>,
   pub readonly seams: List<Seam>,
-} where positions.is_empty() or positions[positions.size - 1] + last_batch.size <= items.size
+} where lead.size <= items.size
   claim @seams.size == max(@positions.size - 1, 0)
   claim if @positions.is_empty() { @items.is_empty() }
 
@@ -65,20 +74,20 @@ pub fn join<T: Owned + Copy>(
   claim terminates
   claim result.is_stitching_of(batches, options, same)
 
-  var stitched = Stitched<T>.new(options)
+  var stitched = Stitched<T>.new(options), lead_index = 0
   for done, batch in batches {
     // The guarantees hold after every batch, and not just at the end.
     invariant stitched.keeps_guarantees(batches[..done], options, same)
 
     spec before = stitched
 
-    // This lends the batch before, where `add` would keep a copy of each.
-    previous = if done > 0 { batches[done - 1][..] } else { batch[..0] }
-    stitched.add_after(previous, batch, same)
-    proof one_more_batch(before, stitched, batches[..done + 1], previous, options, same)
+    // This lends the lead, where `add` would keep a copy of each.
+    lead = if done > 0 { batches[lead_index][..] } else { batch[..0] }
+    if stitched.add_after(lead, batch, same) { lead_index = done }
+    proof one_more_batch(before, stitched, batches[..done + 1], lead, options, same)
   }
 
-  if batches.last() is some(last) { stitched.last_batch = last }
+  if batches.get(lead_index) is some(lead) { stitched.lead = lead }
   stitched
 }
 
@@ -86,15 +95,15 @@ pub fn join<T: Owned + Copy>(
 pub fn Stitched.new(options: Options) -> Stitched<T> {
   claim result.options == options and result.positions.is_empty()
 
-  Stitched { options, last_batch: [], items: [], positions: [], seams: [] }
+  Stitched { options, lead: [], items: [], positions: [], seams: [] }
 }
 
 // Adds the next batch, with its position and, unless it's the first, the verdict on its seam. If
-// the batch overlaps the one before, its items replace that one's ignored tail.
+// the batch continues its lead, its items replace the lead's ignored tail.
 pub fn Stitched.add<T: Owned + Copy>(edit self, take batch: List<T>, same: pure fn(T, T) -> Bool) {
   claim terminates
-  claim @is_one_batch_after(old self, old @last_batch, old batch, same)
-  claim identical(@last_batch, old batch)
+  claim @is_one_batch_after(old self, old @lead, old batch, same)
+  claim identical(@lead, old batch)
 
   // Whatever batches came before, the guarantees of `join` now cover this one too.
   claim every earlier: List<List<T>> {
@@ -102,33 +111,40 @@ pub fn Stitched.add<T: Owned + Copy>(edit self, take batch: List<T>, same: pure 
       @is_stitching_of(earlier + [old batch], @options, same)
     }
   } by {
-    one_more_batch(old self, self, earlier + [old batch], old @last_batch, @options, same)
+    one_more_batch(old self, self, earlier + [old batch], old @lead, @options, same)
   }
 
-  previous = replace(edit @last_batch, [])
-  @add_after(previous, batch, same)
-  @last_batch = batch
+  lead = replace(edit @lead, [])
+  is_new_lead = @add_after(lead, batch, same)
+  @lead = if is_new_lead { batch } else { lead }
 }
 
-// Does the work of `add`, given the batch before as the caller gave it.
+// Does the work of `add`, given the lead as the caller gave it. Returns whether the batch is the
+// new lead, which it is unless it's set aside.
 fn Stitched.add_after<T: Owned + Copy>(
   edit self,
-  previous: [T],
+  lead: [T],
   batch: [T],
   same: pure fn(T, T) -> Bool,
-) {
-  require @last_batch.is_empty()
-  require if @positions.last() is some(start) { start + previous.size <= @items.size }
+) -> Bool {
+  require @lead.is_empty()
+  require lead.size <= @items.size
 
-  claim @is_one_batch_after(old self, previous, batch, same)
+  claim @is_one_batch_after(old self, lead, batch, same)
 
   // The claim above says this too, but `stet add` needs it in short, to prove the callers' guards.
-  claim @positions.last() is some(start) and start + batch.size == @items.size
+  claim (if result { batch.size } else { lead.size }) <= @items.size
 
   var covered = 0  // How many of the batch's first items the list already has a place for.
-  if @positions.last() is some(start) {
-    overlaps = trusted_overlaps(previous, batch, @options, same)
-    used = overlap_to_use(overlaps, @items[start..], batch, @options, same)
+  if not @positions.is_empty() {
+    if @options.look_back > 0 and batch.is_empty() {
+      @seams.push(:empty)
+      @positions.push(@items.size)
+      return false
+    }
+
+    overlaps = trusted_overlaps(lead, batch, @options, same)
+    used = overlap_to_use(overlaps, @items[@items.size - lead.size..], batch, @options, same)
     seam = verdict(overlaps, used)
     if seam is not :possible_gap {
       @items.truncate(@items.size - @options.ignored_tail)
@@ -140,6 +156,7 @@ fn Stitched.add_after<T: Owned + Copy>(
 
   @positions.push(@items.size - covered)
   @items.extend(batch[covered..])
+  true
 }
 
 // Returns the ways in which a batch can continue the one before, from the shortest.
@@ -213,7 +230,7 @@ pub spec fn Stitched.is_stitching_of(
 ) -> Bool {
   @options == options
     and @keeps_guarantees(batches, options, same)
-    and if batches.last() is some(last) { identical(@last_batch, last) }
+    and if batches.last() is some(last) { identical(@lead, last) }
 }
 
 // Whether the list, the positions and the verdicts are all that the package promises.
@@ -241,7 +258,7 @@ pub spec fn Seam.overlaps(self) -> [Size] {
   match self {
     :joined(only) => [only]
     :ambiguous(several) => several
-    :possible_gap => []
+    :possible_gap | :empty => []
   }
 }
 

@@ -238,4 +238,50 @@ test "a verdict can be printed" {
   expect "{Seam.joined(3)}" == "joined (overlap 3)"
   expect "{Seam.ambiguous([2, 4])}" == "ambiguous (overlaps [2, 4])"
   expect "{Seam.possible_gap}" == "possible gap"
+  expect "{Seam.empty}" == "empty"
+}
+
+// Looking back.
+
+const looking_back = Options { min_overlap: 2, look_back: 10 }
+
+// Joins the first few batches and adds the rest, for every way of splitting them.
+fn stitch_each_way(batches: [List<Int>], options: Options, tolerance: Int = 0) -> Stitched<Int> {
+  joined = each(0..=batches.size)
+  var stitched = join(batches[..joined], options, (a, b) => (a - b).abs() <= tolerance)
+  for batch in batches[joined..] { stitched.add(batch, (a, b) => (a - b).abs() <= tolerance) }
+
+  stitched
+}
+
+test "an empty poll is set aside, and the next is judged against the lead" {
+  stitched = stitch_each_way([[1, 2, 3], [], [2, 3, 4]], Options { ..looking_back, look_back: 1 })
+  expect stitched.items == [1, 2, 3, 4]
+  expect stitched.positions == [0, 3, 1]
+  expect stitched.seams == [:empty, :joined(2)]
+}
+
+test "a real gap shows at the next batch that has items" {
+  stitched = stitch_each_way([[1, 2, 3], [], [7, 8, 9]], Options { ..looking_back, look_back: 1 })
+  expect stitched.items == [1, 2, 3, 7, 8, 9]
+  expect stitched.positions == [0, 3, 3]
+  expect stitched.seams == [:empty, :possible_gap]
+}
+
+test "an empty first batch isn't set aside" {
+  stitched = stitch_each_way([[], [], [1, 2]], looking_back)
+  expect stitched.items == [1, 2]
+  expect stitched.positions == [0, 0, 0]
+  expect stitched.seams == [:empty, :possible_gap]
+}
+
+test "a batch with too few reliable items is a possible gap, and isn't set aside" {
+  stitched = stitch_each_way([[1, 2, 3], [2], [2, 3, 4]], looking_back)
+  expect stitched.items == [1, 2, 3, 2, 2, 3, 4]
+  expect stitched.positions == [0, 3, 4]
+  expect stitched.seams == [:possible_gap, :possible_gap]
+
+  all_edges = join_words(["<ab>", "12", "<ab>"], Options { ..one_at_each_edge, look_back: 10 })
+  expect all_edges.items == "<ab>12<ab>".bytes
+  expect all_edges.seams == [:possible_gap, :possible_gap]
 }
