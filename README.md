@@ -14,7 +14,7 @@ fn main() {
   for i, seam in feed.seams {
     at = feed.positions[i + 1]
     match seam {
-      :joined(_) | :empty => {}
+      :joined(_) | :stale(_) | :empty => {}
       :ambiguous(overlaps) => Console.print("may repeat from {at}: overlaps {overlaps} all fit")
       :possible_gap => Console.print("may be missing entries before {at}")  // before 6
     }

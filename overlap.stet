@@ -25,20 +25,26 @@ pub fn find_overlaps<T>(
 
   var counts = List<Size>()
   for count in min_count..min(earlier.size, later.size) + 1 {
-    if overlaps_by(earlier, later, count, same) { counts.push(count) }
+    if matches_from_end(earlier, later, count, same) { counts.push(count) }
   }
 
   counts
 }
 
-// Whether the last `count` items of `earlier` match as many first items of `later`.
-pub fn overlaps_by<T>(earlier: [T], later: [T], count: Size, same: pure fn(T, T) -> Bool) -> Bool {
-  require count <= earlier.size and count <= later.size
+// Whether `later` matches `earlier` wherever they meet, if it starts `count` items from its end.
+pub fn matches_from_end<T>(
+  earlier: [T],
+  later: [T],
+  count: Size,
+  same: pure fn(T, T) -> Bool,
+) -> Bool {
+  require count <= earlier.size
 
-  claim result == is_overlap(earlier, later, count, same)
+  claim result
+    == every i in 0..min(count, later.size) { same(earlier[earlier.size - count + i], later[i]) }
 
   start = earlier.size - count
-  for i in 0..count {
+  for i in 0..min(count, later.size) {
     if not same(earlier[start + i], later[i]) { return false }
   }
 

@@ -6,7 +6,7 @@ must not panic
 
 part proofs/stitch
 
-import ./overlap { find_overlaps, overlaps_by }
+import ./overlap { find_overlaps, matches_from_end }
 
 // An overlap of no items would fit anywhere, so it's never trusted.
 pub type MinOverlap = Int where it >= 1
@@ -20,22 +20,27 @@ pub data Options {
   // compared, so they don't count toward an overlap.
   ignored_head: Size = 0,
   ignored_tail: Size = 0,
-  // Above 0, an empty batch is set aside.
+  // How many reliable items from the list's end a batch can start, if it starts before its lead or
+  // ends before the list does. Above 0, an empty batch is set aside too.
   look_back: LookBack = 0,
 }
 
 // The verdict on how a batch continues its lead, which is the latest earlier batch that wasn't set
-// aside. An overlap is a count of matched items.
+// aside. An overlap of k puts the batch's first reliable item on the k-th from the list's end.
 pub type Seam =
-  // There's one trusted overlap.
+  // There's one trusted overlap, and the batch reaches the list's end.
   | joined(Size)
   // There are several, listed from the shortest. That one was used, since a wrong guess then
   // repeats items, where a longer one would drop them. If it doesn't fit the older copies that the
-  // list holds, none was used, and all of the batch's reliable items were added.
+  // list holds, none was used, and all of the batch's reliable items were added. If it's more than
+  // the batch's count of reliable items, the batch was set aside.
   | ambiguous(List<Size>)
   // There's none, or just one that doesn't fit those copies, so items may be missing here. The
   // batch was put whole at the list's end.
   | possible_gap
+  // There's one, but it's more than the batch's count of reliable items, so the batch has nothing
+  // new, and was set aside.
+  | stale(Size)
   // The batch has no items, and was set aside. That takes a look-back above 0.
   | empty
 
@@ -45,6 +50,7 @@ Seam is Shown {
       :joined(overlap) => "joined (overlap {overlap})"
       :ambiguous(overlaps) => "ambiguous (overlaps {overlaps})"
       :possible_gap => "possible gap"
+      :stale(overlap) => "stale (overlap {overlap})"
       :empty => "empty"
     }
   }
@@ -57,10 +63,12 @@ pub type Stitched<T: Owned> {
   // The next batch's lead, as it was given. It ends where `items` does, which may have older
   // copies.
   lead: List<T>,
+  // Where the latest run starts. A run is a stretch of the list that has no possible gap in it.
+  run_start: Size,
   pub readonly items: List<T>,
   pub readonly positions: List<Size>,
   pub readonly seams: List<Seam>,
-} where lead.size <= items.size
+} where run_start + lead.size <= items.size
   claim @seams.size == max(@positions.size - 1, 0)
   claim if @positions.is_empty() { @items.is_empty() }
 
@@ -95,7 +103,7 @@ pub fn join<T: Owned + Copy>(
 pub fn Stitched.new(options: Options) -> Stitched<T> {
   claim result.options == options and result.positions.is_empty()
 
-  Stitched { options, lead: [], items: [], positions: [], seams: [] }
+  Stitched { options, lead: [], run_start: 0, items: [], positions: [], seams: [] }
 }
 
 // Adds the next batch, with its position and, unless it's the first, the verdict on its seam. If
@@ -128,12 +136,12 @@ fn Stitched.add_after<T: Owned + Copy>(
   same: pure fn(T, T) -> Bool,
 ) -> Bool {
   require @lead.is_empty()
-  require lead.size <= @items.size
+  require @run_start + lead.size <= @items.size
 
   claim @is_one_batch_after(old self, lead, batch, same)
 
   // The claim above says this too, but `stet add` needs it in short, to prove the callers' guards.
-  claim (if result { batch.size } else { lead.size }) <= @items.size
+  claim @run_start + (if result { batch.size } else { lead.size }) <= @items.size
 
   var covered = 0  // How many of the batch's first items the list already has a place for.
   if not @positions.is_empty() {
@@ -143,10 +151,20 @@ fn Stitched.add_after<T: Owned + Copy>(
       return false
     }
 
-    overlaps = trusted_overlaps(lead, batch, @options, same)
-    used = overlap_to_use(overlaps, @items[@items.size - lead.size..], batch, @options, same)
-    seam = verdict(overlaps, used)
-    if seam is not :possible_gap {
+    run = @items[@run_start..]
+    overlaps = trusted_overlaps(run, lead, batch, @options, same)
+    used = overlap_to_use(overlaps, run, batch, @options, same)
+    is_stale = used > without_edges(batch, @options).size
+    seam = verdict(overlaps, used, is_stale)
+    if is_stale {
+      @seams.push(seam)
+      @positions.push(@items.size - @options.ignored_tail - used - @options.ignored_head)
+      return false
+    }
+
+    if seam is :possible_gap {
+      @run_start = @items.size
+    } else {
       @items.truncate(@items.size - @options.ignored_tail)
       covered = @options.ignored_head + used
     }
@@ -159,63 +177,78 @@ fn Stitched.add_after<T: Owned + Copy>(
   true
 }
 
-// Returns the ways in which a batch can continue the one before, from the shortest.
+// Returns the ways in which a batch can overlap its lead, or the run that the lead ends, from the
+// shortest.
 fn trusted_overlaps<T>(
-  previous: [T],
+  run: [T],
+  lead: [T],
   batch: [T],
   options: Options,
   same: pure fn(T, T) -> Bool,
 ) -> List<Size> {
   claim every count: Size {
-    result.has(count) == is_trusted_overlap(previous, batch, count, options, same)
+    result.has(count) == is_trusted_overlap(lead, batch, count, options, same)
   }
 
   claim every count in result {
     count >= options.min_overlap
-      and options.ignored_head + count + options.ignored_tail <= min(previous.size, batch.size)
+      and options.ignored_head + count + options.ignored_tail <= max(run.size, lead.size)
+      and options.ignored_head + options.ignored_tail < batch.size
   }
 
   claim every i in 0..result.size {
     every j in 0..i { result[j] < result[i] }
   }
 
-  earlier = without_edges(previous, options)
+  earlier = without_edges(lead, options)
   later = without_edges(batch, options)
-  find_overlaps(earlier, later, options.min_overlap, same)
+  var overlaps = find_overlaps(earlier, later, options.min_overlap, same)
+
+  // The longer overlaps reach past one of the two batches, so they're judged by the list's copies.
+  if options.look_back > 0 and later.size >= options.min_overlap {
+    listed = without_edges(run, options)
+    shortest = max(min(earlier.size, later.size) + 1, options.min_overlap)
+    for count in shortest..min(listed.size, options.look_back) + 1 {
+      if matches_from_end(listed, later, count, same) { overlaps.push(count) }
+    }
+  }
+
+  overlaps
 }
 
-// Returns the shortest overlap, or 0 if there's none or it doesn't fit `listed`, which is the batch
-// before as it stands in the list. With a tolerance, readings can drift away from the older copies
-// there. The batch then wouldn't be intact on top of them, and a longer overlap could drop entries.
+// Returns the shortest overlap, or 0 if there's none or it doesn't fit the list's latest run. With
+// a tolerance, readings can drift away from the older copies there. The batch then wouldn't be
+// intact on top of them, and a longer overlap could drop entries.
 fn overlap_to_use<T>(
   overlaps: [Size],
-  listed: [T],
+  run: [T],
   batch: [T],
   options: Options,
   same: pure fn(T, T) -> Bool,
 ) -> Size {
   require if overlaps.first() is some(shortest) {
-    shortest >= options.min_overlap
-      and options.ignored_head + shortest + options.ignored_tail <= min(listed.size, batch.size)
+    options.ignored_head + shortest + options.ignored_tail <= run.size
   }
 
   claim result == 0 or overlaps.first() == result
-  claim result == used_overlap(overlaps, listed, batch, options, same)
+  claim result == used_overlap(overlaps, run, batch, options, same)
 
   shortest = overlaps.first() else return 0
-  earlier = without_edges(listed, options)
+  listed = without_edges(run, options)
   later = without_edges(batch, options)
-  if overlaps_by(earlier, later, shortest, same) { shortest } else { 0 }
+  if matches_from_end(listed, later, shortest, same) { shortest } else { 0 }
 }
 
-// Returns a batch's reliable items. One that's too short for both of its edges has none.
+// Returns the reliable items of a batch or a run. One that's too short for both of its edges has
+// none.
 fn without_edges<T>(batch: [T], options: Options) -> [T] {
   end = batch.size - options.ignored_tail
   if options.ignored_head <= end { batch[options.ignored_head..end] } else { batch[..0] }
 }
 
-fn verdict(take overlaps: List<Size>, used: Size) -> Seam {
+fn verdict(take overlaps: List<Size>, used: Size, is_stale: Bool) -> Seam {
   if overlaps.size > 1 { return :ambiguous(overlaps) }
+  if is_stale { return :stale(used) }
   if used > 0 { :joined(used) } else { :possible_gap }
 }
 
@@ -256,7 +289,7 @@ pub spec fn Stitched.keeps_guarantees(
 // The overlaps that a verdict reports.
 pub spec fn Seam.overlaps(self) -> [Size] {
   match self {
-    :joined(only) => [only]
+    :joined(only) | :stale(only) => [only]
     :ambiguous(several) => several
     :possible_gap | :empty => []
   }

@@ -238,6 +238,7 @@ test "a verdict can be printed" {
   expect "{Seam.joined(3)}" == "joined (overlap 3)"
   expect "{Seam.ambiguous([2, 4])}" == "ambiguous (overlaps [2, 4])"
   expect "{Seam.possible_gap}" == "possible gap"
+  expect "{Seam.stale(5)}" == "stale (overlap 5)"
   expect "{Seam.empty}" == "empty"
 }
 
@@ -284,4 +285,100 @@ test "a batch with too few reliable items is a possible gap, and isn't set aside
   all_edges = join_words(["<ab>", "12", "<ab>"], Options { ..one_at_each_edge, look_back: 10 })
   expect all_edges.items == "<ab>12<ab>".bytes
   expect all_edges.seams == [:possible_gap, :possible_gap]
+}
+
+test "a stale poll is set aside if the look-back reaches its start" {
+  batches: List<List<Int>> = [[1, 2, 3, 4], [3, 4, 5, 6], [2, 3, 4, 5], [5, 6, 7]]
+  stitched =
+    stitch_each_way(batches, Options { ..looking_back, look_back: each(5, Int.max_value()) })
+  expect stitched.items == [1, 2, 3, 4, 5, 6, 7]
+  expect stitched.positions == [0, 2, 1, 4]
+  expect stitched.seams == [:joined(2), :stale(5), :joined(2)]
+}
+
+test "a stale poll is a possible gap if it reaches too far back" {
+  batches: List<List<Int>> = [[1, 2, 3, 4], [3, 4, 5, 6], [2, 3, 4, 5], [5, 6, 7]]
+  stitched = stitch_each_way(batches, Options { ..looking_back, look_back: 4 })
+  expect stitched.items == [1, 2, 3, 4, 5, 6, 2, 3, 4, 5, 5, 6, 7]
+  expect stitched.positions == [0, 2, 6, 10]
+  expect stitched.seams == [:joined(2), :possible_gap, :possible_gap]
+}
+
+test "a batch that starts before its lead is joined if it reaches the list's end" {
+  stitched = stitch_each_way([[1, 2, 3, 4], [3, 4, 5], [2, 3, 4, 5, 6]], looking_back)
+  expect stitched.items == [1, 2, 3, 4, 5, 6]
+  expect stitched.positions == [0, 2, 1]
+  expect stitched.seams == [:joined(2), :joined(4)]
+}
+
+test "a batch that may be stale or new is ambiguous, and is taken as new" {
+  stitched = stitch_each_way([[1, 2, 3, 1, 2], [1, 2, 3]], looking_back)
+  expect stitched.items == [1, 2, 3, 1, 2, 3]
+  expect stitched.positions == [0, 3]
+  expect stitched.seams == [:ambiguous([2, 5])]
+}
+
+test "a batch that's stale in several ways is ambiguous, and is set aside" {
+  stitched = stitch_each_way([[1, 2, 9, 1, 2, 8, 7], [1, 2], [8, 7, 6]], looking_back)
+  expect stitched.items == [1, 2, 9, 1, 2, 8, 7, 6]
+  expect stitched.positions == [0, 3, 5]
+  expect stitched.seams == [:ambiguous([4, 7]), :joined(2)]
+}
+
+test "a stale poll doesn't replace the ignored tail" {
+  options = Options { ..one_at_each_edge, look_back: 10 }
+  var stitched = stitch_each_way([[90, 1, 2, 3, 4, 91], [92, 2, 3, 93]], options)
+  expect stitched.items == [90, 1, 2, 3, 4, 91]
+  expect stitched.positions == [0, 1]
+  expect stitched.seams == [:stale(3)]
+
+  stitched.add([94, 3, 4, 5, 95], (a, b) => a == b)
+  expect stitched.items == [90, 1, 2, 3, 4, 5, 95]
+  expect stitched.positions == [0, 1, 2]
+  expect stitched.seams == [:stale(3), :joined(2)]
+}
+
+test "the look-back never crosses a possible gap" {
+  stitched = stitch_each_way([[1, 2, 3], [7, 8, 9], [2, 3]], looking_back)
+  expect stitched.items == [1, 2, 3, 7, 8, 9, 2, 3]
+  expect stitched.positions == [0, 3, 6]
+  expect stitched.seams == [:possible_gap, :possible_gap]
+}
+
+test "the look-back stops at the list's first reliable item" {
+  expect join_words(["bcd", "abcde"], looking_back).seams == [:possible_gap]
+
+  ignoring_head = Options { ..looking_back, ignored_head: 1 }
+  expect join_words(["abcd", "?ab"], ignoring_head).seams == [:possible_gap]
+  expect join_words(["abcd", "?bc"], ignoring_head).seams == [:stale(3)]
+}
+
+test "a longer overlap is judged by the list's copies, and not by the lead's" {
+  stitched = stitch_each_way([[10, 20, 30], [11, 21, 31], [9, 19]], looking_back, tolerance: 1)
+  expect stitched.items == [10, 20, 30]
+  expect stitched.positions == [0, 0, 0]
+  expect stitched.seams == [:joined(3), :stale(3)]
+}
+
+test "a longer overlap is listed but not used if the shortest doesn't fit the list's copies" {
+  batches: List<List<Int>> = [[12, 50, 10], [50, 11], [12]]
+  stitched = stitch_each_way(batches, Options { ..looking_back, min_overlap: 1 }, tolerance: 1)
+  expect stitched.items == [12, 50, 10, 12]
+  expect stitched.seams == [:joined(2), :ambiguous([1, 3])]
+}
+
+test "looking back never gives the equality test an ignored edge" {
+  batches: List<List<Int>> = [
+    [-1, 1, 2, -1],
+    [-1, 5, 6, 7, -1],
+    [-1, 6, 7, 8, -1],
+    [-1, 5, 6, -1],
+    [-1, 5, 6, 7, 8, 9, -1],
+  ]
+  stitched = join(batches, Options { ..one_at_each_edge, look_back: 100 }, (a, b) => {
+    if a < 0 or b < 0 { panic("an edge was compared") }
+    a == b
+  })
+
+  expect stitched.seams == [:possible_gap, :joined(2), :stale(4), :joined(4)]
 }

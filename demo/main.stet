@@ -7,6 +7,7 @@ fn describe(seam: Seam) -> Text {
     :joined(overlap) => "joined, with {overlap} lines matched"
     :ambiguous(overlaps) => "ambiguous, since any of {overlaps} lines could match"
     :possible_gap => "a possible gap, so lines may be missing"
+    :stale(overlap) => "stale, since it starts {overlap} lines back and has nothing new"
     :empty => "empty"
   }
 }

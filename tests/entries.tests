@@ -150,7 +150,7 @@ test "a seam that's called joined is in its true place, however the readings dri
         :joined(_) => expect stitched.positions[i + 1] - stitched.positions[i] == true_step
         :ambiguous(overlaps) => expect overlaps.has(true_overlap)
         :possible_gap => {}
-        :empty => panic("a poll was set aside with no look-back")
+        :stale(_) | :empty => panic("a poll was set aside with no look-back")
       }
     }
   }

@@ -83,7 +83,7 @@ test "in a repetitive feed, the true overlap is reported and no entry goes missi
     expect match seam {
       :joined(overlap) => overlap == true_overlap
       :ambiguous(overlaps) => overlaps.has(true_overlap)
-      :possible_gap | :empty => false
+      :possible_gap | :stale(_) | :empty => false
     }
   }
 
