@@ -1,5 +1,5 @@
-// Compares the package with a plain version that's written from SPEC.md. That one slides whole
-// batches along each other, and shares no code with the package.
+// Compares the package with a plain version that's written from SPEC.md and NOTES.md. That one
+// slides whole batches along each other, and shares no code with the package.
 import random
 import stitch { Options, Seam, Stitched }
 
@@ -80,21 +80,68 @@ fn paint(batches: [List<Item>], positions: [Int], options: Options) -> List<Item
   List.filled_by(places.size, at => places.get(at) else panic("the batches leave a hole"))
 }
 
+fn reliable_count(batch: [Item], options: Options) -> Int {
+  List.filled_by(batch.size, j => j).count(j => is_reliable(batch, j, options))
+}
+
+// Returns the offset from the lead and the size of each longer overlap, the latest first. `run` is
+// the list since its last possible gap.
+fn longer_overlaps(
+  run: [Item],
+  lead: [Item],
+  batch: [Item],
+  options: Options,
+  matching: Matching,
+) -> List<(Int, Size)> {
+  var found = List<(Int, Size)>(), k = 0
+  for at in reverse 0..run.size {
+    if not is_reliable(run, at, options) { continue }
+    k += 1
+    is_longer = k > reliable_count(lead, options) or k > reliable_count(batch, options)
+    if k > options.look_back or not is_longer { continue }
+
+    offset = at - options.ignored_head
+    matched = matched_at(run, batch, offset, options, matching) else continue
+    if matched >= options.min_overlap { found.push((offset - (run.size - lead.size), k)) }
+  }
+
+  found
+}
+
 fn plain_join(batches: [List<Item>], options: Options, matching: Matching) -> Answer {
   var positions = List<Int>(), seams = List<Seam>()
-  if not batches.is_empty() { positions.push(0) }
-  for i in 1..batches.size {
-    found = continuations(batches[i - 1], batches[i], options, matching)
+
+  // The batches that weren't set aside, and where the last possible gap is.
+  var kept = List<List<Item>>(), kept_at = List<Int>(), gap_at = 0
+  for i, batch in batches {
+    if i == 0 {
+      positions.push(0)
+      kept.push(batch)
+      kept_at.push(0)
+      continue
+    }
+
+    listed = paint(kept, kept_at, options)
+    if batch.is_empty() and options.look_back > 0 {
+      positions.push(listed.size)
+      seams.push(:empty)
+      continue
+    }
+
+    lead = kept[kept.size - 1]
+    lead_at = kept_at[kept.size - 1]
+    longer = longer_overlaps(listed[gap_at..], lead, batch, options, matching)
+    found = (continuations(lead, batch, options, matching) + longer).sorted_by(way => way.1)
 
     // As NOTES.md says, the latest is only used if it also fits the copies that are in the list.
-    listed = paint(batches[..i], positions, options)
-    fitting = continuations(listed[positions[i - 1]..], batches[i], options, matching)
-    size = batches[i - 1].size
+    fitting = continuations(listed[lead_at..], batch, options, matching) + longer
+    is_stale = found.first() is some(way) and way.1 > reliable_count(batch, options)
     (offset, seam) = match found {
+      [only] if is_stale => (only.0, Seam.stale(only.1))
       [only] if fitting.has(only) => (only.0, Seam.joined(only.1))
-      [] | [_] => (size, Seam.possible_gap)
+      [] | [_] => (lead.size, Seam.possible_gap)
       [latest, ..] => {
-        past_reliable = size - options.ignored_tail - options.ignored_head
+        past_reliable = lead.size - options.ignored_tail - options.ignored_head
         (
           if fitting.has(latest) { latest.0 } else { past_reliable },
           Seam.ambiguous(found.map(way => way.1)),
@@ -102,13 +149,20 @@ fn plain_join(batches: [List<Item>], options: Options, matching: Matching) -> An
       }
     }
 
-    positions.push(positions[i - 1] + offset)
+    positions.push(lead_at + offset)
     seams.push(seam)
+    if seam is :possible_gap { gap_at = listed.size }
+    if not is_stale {
+      kept.push(batch)
+      kept_at.push(lead_at + offset)
+    }
   }
 
-  Answer { items: paint(batches, positions, options), positions, seams }
+  Answer { items: paint(kept, kept_at, options), positions, seams }
 }
 
+// Joining and adding both have to give the plain version's answer, and a batch that's set aside
+// has to change nothing.
 fn expect_agreement(letters: [List<Int>], options: Options, matching: Matching = equal) {
   batches = List.filled_by(letters.size, batch => {
     List.filled_by(letters[batch].size, index => Item {
@@ -128,7 +182,26 @@ fn expect_agreement(letters: [List<Int>], options: Options, matching: Matching =
   for batch in batches { added.add(batch, (a, b) => matches(matching, a, b)) }
   expect added.items == stitched.items
   expect added.positions == stitched.positions and added.seams == stitched.seams
+
+  for i in 1..batches.size {
+    if is_set_aside(stitched.seams[i - 1], batches[i], options) {
+      rest = stitch.join(left_out(batches, i), options, (a, b) => matches(matching, a, b))
+      expect rest.items == stitched.items
+      expect rest.positions == left_out(stitched.positions, i)
+      expect rest.seams == left_out(stitched.seams, i - 1)
+    }
+  }
 }
+
+fn is_set_aside(seam: Seam, batch: [Item], options: Options) -> Bool {
+  match seam {
+    :stale(_) | :empty => true
+    :ambiguous(overlaps) => overlaps[0] > reliable_count(batch, options)
+    :joined(_) | :possible_gap => false
+  }
+}
+
+fn left_out<T: Owned + Copy>(all: [T], i: Int) -> List<T> { copy all[..i] + all[i + 1..] }
 
 // Returns every list of up to `longest` letters, from an alphabet of this size.
 fn all_words(alphabet: Int, longest: Int) -> List<List<Int>> {
@@ -143,7 +216,13 @@ fn all_words(alphabet: Int, longest: Int) -> List<List<Int>> {
 }
 
 test "every pair of short batches agrees with the plain version" {
-  options = Options { min_overlap: each(1, 2), ignored_head: each(0..3), ignored_tail: each(0..3) }
+  options = Options {
+    min_overlap: each(1, 2),
+    ignored_head: each(0..3),
+    ignored_tail: each(0..3),
+    look_back: each(0, 3, 5),
+  }
+
   words = all_words(2, 5)
   for first in words {
     for second in words { expect_agreement([first, second], options) }
@@ -151,7 +230,13 @@ test "every pair of short batches agrees with the plain version" {
 }
 
 test "every three very short batches agree with the plain version" {
-  options = Options { min_overlap: 1, ignored_head: each(0, 1), ignored_tail: each(0, 1) }
+  options = Options {
+    min_overlap: 1,
+    ignored_head: each(0, 1),
+    ignored_tail: each(0, 1),
+    look_back: each(0, 2, 9),
+  }
+
   words = all_words(2, 3)
   for first in words {
     for second in words {
@@ -163,7 +248,13 @@ test "every three very short batches agree with the plain version" {
 // Three batches are the fewest in which the list's copies can differ from the batch before.
 test "every three very short batches agree under a tolerance, and under a one-way test" {
   matching = each(within_one, at_most)
-  options = Options { min_overlap: 1, ignored_head: each(0, 1), ignored_tail: each(0, 1) }
+  options = Options {
+    min_overlap: 1,
+    ignored_head: each(0, 1),
+    ignored_tail: each(0, 1),
+    look_back: each(0, 2, 9),
+  }
+
   words = all_words(3, 2).map(word => {
     List.filled(options.ignored_head, 0) + word + List.filled(options.ignored_tail, 2)
   })
@@ -185,8 +276,10 @@ test "many batches agree with the plain version" (
   ignored_head: Few,
   ignored_tail: Few,
 ) {
-  options = Options { min_overlap: 1 + extra, ignored_head, ignored_tail }
-  expect_agreement(batches.map(batch => batch.map(letter => Int(letter))), options)
+  for look_back in [0, 4, Int.max_value()] {
+    options = Options { min_overlap: 1 + extra, ignored_head, ignored_tail, look_back }
+    expect_agreement(batches.map(batch => batch.map(letter => Int(letter))), options)
+  }
 }
 
 test "many batches agree with the plain version under any test of three letters" (seed: Int) {
@@ -200,5 +293,6 @@ test "many batches agree with the plain version under any test of three letters"
   batches = List.filled_by(8, _ => List.filled_by(rng.below(12), _ => rng.below(3)))
   for matching in [within_one, at_most, rng.below(512), rng.below(512) | equal] {
     expect_agreement(batches, options, matching)
+    expect_agreement(batches, Options { ..options, look_back: 1 + rng.below(30) }, matching)
   }
 }
