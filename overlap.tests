@@ -1,5 +1,11 @@
+fn found<T>(earlier: [T], later: [T], min_count: Size, same: pure fn(T, T) -> Bool) -> List<Size> {
+  var counts: List<Size> = [99]  // What an earlier search left has to go.
+  find_overlaps(edit counts, earlier, later, min_count, same)
+  counts
+}
+
 fn overlaps(earlier: Str, later: Str, min_count: Size) -> List<Size> {
-  find_overlaps(earlier.bytes, later.bytes, min_count, (a, b) => a == b)
+  found(earlier.bytes, later.bytes, min_count, (a, b) => a == b)
 }
 
 test overlaps {
@@ -19,12 +25,12 @@ test overlaps {
 }
 
 test "the equality test is given the earlier item first" {
-  expect find_overlaps(["x", "ab"], ["abc", "y"], 1, (a, b) => b.starts_with(a)) == [1]
-  expect find_overlaps(["x", "abc"], ["ab", "y"], 1, (a, b) => b.starts_with(a)) == []
+  expect found(["x", "ab"], ["abc", "y"], 1, (a, b) => b.starts_with(a)) == [1]
+  expect found(["x", "abc"], ["ab", "y"], 1, (a, b) => b.starts_with(a)) == []
 }
 
 test "a test with a tolerance finds just the overlaps that pass it" {
   // 1 is near 0 and near 2, but 0 isn't near 2.
-  expect find_overlaps([0, 1, 2], [1, 2, 0], 1, (a, b) => (a - b).abs() <= 1) == [1, 2]
-  expect find_overlaps([1, 1], [0, 2], 1, (a, b) => (a - b).abs() <= 1) == [1, 2]
+  expect found([0, 1, 2], [1, 2, 0], 1, (a, b) => (a - b).abs() <= 1) == [1, 2]
+  expect found([1, 1], [0, 2], 1, (a, b) => (a - b).abs() <= 1) == [1, 2]
 }

@@ -6,7 +6,8 @@ must not panic
 
 part proofs/stitch
 
-import ./overlap { find_overlaps, matches_from_end }
+import hint
+import ./overlap { find_overlaps, matches_from_end, overlaps_by }
 
 // An overlap of no items would fit anywhere, so it's never trusted.
 pub type MinOverlap = Int where it >= 1
@@ -65,6 +66,8 @@ pub type Stitched<T: Owned> {
   lead: List<T>,
   // Where the latest run starts. A run is a stretch of the list that has no possible gap in it.
   run_start: Size,
+  // Room to list a seam's overlaps in, so that only an ambiguous seam has to allocate any.
+  overlaps: List<Size> = [],
   pub readonly items: List<T>,
   pub readonly positions: List<Size>,
   pub readonly seams: List<Seam>,
@@ -123,8 +126,7 @@ pub fn Stitched.add<T: Owned + Copy>(edit self, take batch: List<T>, same: pure 
   }
 
   lead = replace(edit @lead, [])
-  is_new_lead = @add_after(lead, batch, same)
-  @lead = if is_new_lead { batch } else { lead }
+  if @add_after(lead, batch, same) { @lead = batch } else { @lead = lead }
 }
 
 // Does the work of `add`, given the lead as the caller gave it. Returns whether the batch is the
@@ -143,77 +145,88 @@ fn Stitched.add_after<T: Owned + Copy>(
   // The claim above says this too, but `stet add` needs it in short, to prove the callers' guards.
   claim @run_start + (if result { batch.size } else { lead.size }) <= @items.size
 
-  var covered = 0  // How many of the batch's first items the list already has a place for.
   if not @positions.is_empty() {
-    if @options.look_back > 0 and batch.is_empty() {
-      @seams.push(:empty)
-      @positions.push(@items.size)
-      return false
+    list_overlaps(edit @overlaps, lead, batch, @options, same)
+    if @options.look_back > 0 {
+      hint.cold_path()  // This keeps the work of looking back from slowing those who don't.
+      if batch.is_empty() {
+        @seams.push(:empty)
+        @positions.push(@items.size)
+        return false
+      }
+
+      add_longer_overlaps(edit @overlaps, @items[@run_start..], lead, batch, @options, same)
+      if @overlaps.first() is some(shortest) and shortest > without_edges(batch, @options).size {
+        @seams.push(if @overlaps.size > 1 { :ambiguous(@overlaps) } else { :stale(shortest) })
+        @positions.push(@items.size - @options.ignored_tail - shortest - @options.ignored_head)
+        return false
+      }
     }
 
-    run = @items[@run_start..]
-    overlaps = trusted_overlaps(run, lead, batch, @options, same)
-    used = overlap_to_use(overlaps, run, batch, @options, same)
-    is_stale = used > without_edges(batch, @options).size
-    seam = verdict(overlaps, used, is_stale)
-    if is_stale {
-      @seams.push(seam)
-      @positions.push(@items.size - @options.ignored_tail - used - @options.ignored_head)
-      return false
-    }
-
-    if seam is :possible_gap {
-      @run_start = @items.size
-    } else {
+    used = overlap_to_use(@overlaps, @items[@run_start..], batch, @options, same)
+    if used > 0 or @overlaps.size > 1 {
+      covered = @options.ignored_head + used  // The list already has a place for this many.
+      @seams.push(if @overlaps.size > 1 { :ambiguous(@overlaps) } else { :joined(used) })
       @items.truncate(@items.size - @options.ignored_tail)
-      covered = @options.ignored_head + used
+      @positions.push(@items.size - covered)
+      @items.extend(batch[covered..])
+      return true
     }
 
-    @seams.push(seam)
+    @seams.push(:possible_gap)
   }
 
-  @positions.push(@items.size - covered)
-  @items.extend(batch[covered..])
+  @run_start = @items.size
+  @positions.push(@items.size)
+  @items.extend(batch)
   true
 }
 
-// Returns the ways in which a batch can overlap its lead, or the run that the lead ends, from the
-// shortest.
-fn trusted_overlaps<T>(
+// Lists the ways in which a batch can continue its lead, from the shortest.
+fn list_overlaps<T>(
+  edit overlaps: List<Size>,
+  lead: [T],
+  batch: [T],
+  options: Options,
+  same: pure fn(T, T) -> Bool,
+) {
+  claim every count: Size {
+    overlaps.has(count) == is_trusted_overlap(lead, batch, count, options, same)
+  }
+
+  claim every count in overlaps {
+    count >= options.min_overlap
+      and options.ignored_head + count + options.ignored_tail <= min(lead.size, batch.size)
+  }
+
+  claim every i in 0..overlaps.size {
+    every j in 0..i { overlaps[j] < overlaps[i] }
+  }
+
+  earlier = without_edges(lead, options)
+  later = without_edges(batch, options)
+  find_overlaps(edit overlaps, earlier, later, options.min_overlap, same)
+}
+
+// Adds the trusted overlaps that reach past the lead or the batch, from the shortest. They're
+// judged by the copies in `run`, which is the list since its last possible gap.
+fn add_longer_overlaps<T>(
+  edit overlaps: List<Size>,
   run: [T],
   lead: [T],
   batch: [T],
   options: Options,
   same: pure fn(T, T) -> Bool,
-) -> List<Size> {
-  claim every count: Size {
-    result.has(count) == is_trusted_overlap(lead, batch, count, options, same)
-  }
-
-  claim every count in result {
-    count >= options.min_overlap
-      and options.ignored_head + count + options.ignored_tail <= max(run.size, lead.size)
-      and options.ignored_head + options.ignored_tail < batch.size
-  }
-
-  claim every i in 0..result.size {
-    every j in 0..i { result[j] < result[i] }
-  }
-
-  earlier = without_edges(lead, options)
+) {
+  hint.no_inline()
+  listed = without_edges(run, options)
   later = without_edges(batch, options)
-  var overlaps = find_overlaps(earlier, later, options.min_overlap, same)
+  if later.size < options.min_overlap { return }
 
-  // The longer overlaps reach past one of the two batches, so they're judged by the list's copies.
-  if options.look_back > 0 and later.size >= options.min_overlap {
-    listed = without_edges(run, options)
-    shortest = max(min(earlier.size, later.size) + 1, options.min_overlap)
-    for count in shortest..min(listed.size, options.look_back) + 1 {
-      if matches_from_end(listed, later, count, same) { overlaps.push(count) }
-    }
+  shortest = max(min(without_edges(lead, options).size, later.size) + 1, options.min_overlap)
+  for count in shortest..min(listed.size, options.look_back) + 1 {
+    if matches_from_end(listed, later, count, same) { overlaps.push(count) }
   }
-
-  overlaps
 }
 
 // Returns the shortest overlap, or 0 if there's none or it doesn't fit the list's latest run. With
@@ -227,16 +240,17 @@ fn overlap_to_use<T>(
   same: pure fn(T, T) -> Bool,
 ) -> Size {
   require if overlaps.first() is some(shortest) {
-    options.ignored_head + shortest + options.ignored_tail <= run.size
+    shortest >= options.min_overlap
+      and options.ignored_head + shortest + options.ignored_tail <= min(run.size, batch.size)
   }
 
   claim result == 0 or overlaps.first() == result
   claim result == used_overlap(overlaps, run, batch, options, same)
 
   shortest = overlaps.first() else return 0
-  listed = without_edges(run, options)
+  earlier = without_edges(run, options)
   later = without_edges(batch, options)
-  if matches_from_end(listed, later, shortest, same) { shortest } else { 0 }
+  if overlaps_by(earlier, later, shortest, same) { shortest } else { 0 }
 }
 
 // Returns the reliable items of a batch or a run. One that's too short for both of its edges has
@@ -244,12 +258,6 @@ fn overlap_to_use<T>(
 fn without_edges<T>(batch: [T], options: Options) -> [T] {
   end = batch.size - options.ignored_tail
   if options.ignored_head <= end { batch[options.ignored_head..end] } else { batch[..0] }
-}
-
-fn verdict(take overlaps: List<Size>, used: Size, is_stale: Bool) -> Seam {
-  if overlaps.size > 1 { return :ambiguous(overlaps) }
-  if is_stale { return :stale(used) }
-  if used > 0 { :joined(used) } else { :possible_gap }
 }
 
 // The claims above are written in these terms, which are never compiled.
