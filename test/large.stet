@@ -38,9 +38,56 @@ fn stitch_repeats(name: Str, size: Size) {
   check(stitched.seams == [:ambiguous(List.filled_by(size, i => Size(i + 1)))], name, started)
 }
 
+// Follows each window with a stale one and an empty one. The list grows long, and a seam's time
+// mustn't grow with it.
+fn look_back_over_windows(name: Str, count: Size, window: Size, step: Size) {
+  var batches = List<List<Int>>()
+  for batch in 0..count {
+    batches.push(List.filled_by(window, i => batch * step + i))
+    batches.push(List.filled_by(window, i => max(batch - 2, 0) * step + i))
+    batches.push([])
+  }
+
+  options = Options { min_overlap: 3, ignored_head: 1, ignored_tail: 1, look_back: 4 * window }
+  feed = List.filled_by((count - 1) * step + window, i => i)
+
+  started = Clock.monotonic()
+  check(stitch.join(batches, options, (a, b) => a == b).items == feed, "{name}, joined", started)
+
+  restarted = Clock.monotonic()
+  var stitched = Stitched<Int>.new(options)
+  for batch in batches { stitched.add(batch, (a, b) => a == b) }
+  check(stitched.items == feed, "{name}, added", restarted)
+}
+
+// Setting a batch aside mustn't copy the lead.
+fn set_aside_after_long_lead(name: Str, size: Size, count: Size) {
+  started = Clock.monotonic()
+  var stitched = Stitched<Int>.new(Options { min_overlap: 2, look_back: 10 })
+  stitched.add(List.filled_by(size, i => i), (a, b) => a == b)
+  for _ in 0..count { stitched.add([size - 5, size - 4], (a, b) => a == b) }
+  check(
+    stitched.items.size == size and stitched.seams.all(seam => seam == :stale(5)),
+    name,
+    started,
+  )
+}
+
+// This is the slowest case for a look-back, since every place that it reaches matches in full.
+fn look_back_over_repeats(name: Str, size: Size, window: Size) {
+  batches: List<List<Int>> = [List.filled(size, 7), List.filled(window, 7)]
+
+  started = Clock.monotonic()
+  stitched = stitch.join(batches, Options { min_overlap: 1, look_back: size }, (a, b) => a == b)
+  check(stitched.seams == [:ambiguous(List.filled_by(size, i => Size(i + 1)))], name, started)
+}
+
 fn main() {
   stitch_windows("200,000 batches of 50", 200_000, 50, 20)
   stitch_windows("5 batches of 2,000,000", 5, 2_000_000, 500_000)
   add_windows("50,000 polls of 50 lines", 50_000, 50, 20)
   stitch_repeats("2 batches of 20,000 equal items", 20_000)
+  look_back_over_windows("300,000 polls of 50, a third each stale and empty", 100_000, 50, 20)
+  set_aside_after_long_lead("200,000 stale polls after a batch of 2,000,000", 2_000_000, 200_000)
+  look_back_over_repeats("200 equal items, looking back over 1,000,000", 1_000_000, 200)
 }
