@@ -51,15 +51,26 @@ pub fn join_then_add_texts(
   claim result.is_stitching_of(batches + [next], options, (a, b) => matching.has((a, b)))
 
   var stitched = stitch.join(batches, options, (a, b) => matching.has((a, b)))
+  prove stitched.is_stitching_of(batches, options, (a, b) => matching.has((a, b)))
   stitched.add(next, (a, b) => matching.has((a, b)))
   stitched
 }
 
-// With plain equality, each verdict is right for the two batches just as the caller gave them.
+// With plain equality, each verdict is right for the batch and its lead just as the caller gave
+// them.
 pub fn join_by_equality(batches: [List<Int>], options: Options) -> Stitched<Int> {
+  claim result.is_stitching_of(batches, options, (a, b) => a == b)
   claim result.seams.size == max(batches.size - 1, 0)
   claim every i, seam in result.seams {
-    stitch.is_right_verdict(seam, batches[i], batches[i + 1], options, (a, b) => a == b)
+    lead = batches[result.lead_at(batches, i)]
+    stitch.is_right_verdict(
+      seam,
+      result.run_at(batches, i),
+      lead,
+      batches[i + 1],
+      options,
+      (a, b) => a == b,
+    )
   }
 
   stitched = stitch.join(batches, options, (a, b) => a == b)
@@ -73,7 +84,8 @@ pub fn join_by_key(batches: [List<Int>], options: Options, keys: Map<Int, Int>) 
   claim every i, seam in result.seams {
     stitch.is_right_verdict(
       seam,
-      batches[i],
+      result.run_at(batches, i),
+      batches[result.lead_at(batches, i)],
       batches[i + 1],
       options,
       (a, b) => keys.get(a) == keys.get(b),
@@ -103,23 +115,60 @@ proof fn copies_are_interchangeable(
 
   claim stitched.seams.size == max(batches.size - 1, 0)
   claim every i, seam in stitched.seams {
-    stitch.is_right_verdict(seam, batches[i], batches[i + 1], options, same)
+    lead = batches[stitched.lead_at(batches, i)]
+    stitch.is_right_verdict(seam, stitched.run_at(batches, i), lead, batches[i + 1], options, same)
   } by {
-    listed = stitched.items[stitched.positions[i]..stitched.positions[i] + batches[i].size]
-    prove stitch.is_safe_verdict(seam, listed, batches[i], batches[i + 1], options, same)
-    prove every j in options.ignored_head..listed.size - options.ignored_tail {
-      every later in batches[i + 1] { same(listed[j], later) == same(batches[i][j], later) }
+    at = stitched.lead_at(batches, i)
+    lead = batches[at]
+    run = stitched.run_at(batches, i)
+    prove stitch.is_safe_verdict(seam, run, lead, batches[i + 1], options, same)
+    prove lead.size <= run.size
+    prove stitch.is_intact_at(stitched.items, stitched.positions[at], lead, options, same)
+    prove every j in options.ignored_head..lead.size - options.ignored_tail {
+      every later in batches[i + 1] {
+        same(run[run.size - lead.size + j], later) == same(lead[j], later)
+      }
     }
 
     prove every count: Size {
-      stitch.is_trusted_overlap(listed, batches[i + 1], count, options, same)
-        == stitch.is_trusted_overlap(batches[i], batches[i + 1], count, options, same)
+      if stitch.is_trusted_overlap(lead, batches[i + 1], count, options, same) {
+        stitch.fits_run(run, batches[i + 1], count, options, same)
+      }
     }
   }
 }
 
+// With no look-back, nothing is set aside, so each lead is the batch before, and the only overlaps
+// are those with that one.
+pub proof fn no_look_back_means_the_batch_before(
+  stitched: Stitched<Int>,
+  batches: [List<Int>],
+  i: Size,
+  options: Options,
+  matching: Set<(Int, Int)>,
+) {
+  require stitched.is_stitching_of(batches, options, (a, b) => matching.has((a, b)))
+  require options.look_back == 0, i + 1 < batches.size
+
+  claim stitched.seams[i] is not :stale(_) | :empty
+  claim stitched.lead_at(batches, i) == i
+  claim every count: Size {
+    fits(stitched, batches, i, count, options, matching) == stitch.is_trusted_overlap(
+      batches[i],
+      batches[i + 1],
+      count,
+      options,
+      (a, b) => matching.has((a, b)),
+    )
+  }
+
+  if i > 0 {
+    no_look_back_means_the_batch_before(stitched, batches, i - 1, options, matching)
+  }
+}
+
 // One harm that must never happen is that a guess passes for a certainty. Whatever the test, and
-// whatever came earlier, a seam is only called joined if its two batches fit in just that one way.
+// whatever came earlier, a seam is only called joined or stale if the batch fits in just that way.
 pub proof fn no_guess_is_silent(
   stitched: Stitched<Int>,
   batches: [List<Int>],
@@ -130,30 +179,33 @@ pub proof fn no_guess_is_silent(
   require stitched.is_stitching_of(batches, options, (a, b) => matching.has((a, b)))
   require i + 1 < batches.size
 
-  claim if stitched.seams[i] is :joined(overlap) {
+  claim if stitched.seams[i] is :joined(overlap) | :stale(overlap) {
     every count: Size {
-      fits(batches, i, count, options, matching) == (count == overlap)
+      fits(stitched, batches, i, count, options, matching) == (count == overlap)
     }
   }
 
-  // If they fit in several ways, the caller is told them all.
+  // If it fits in several ways, the caller is told them all.
   claim every one: Size {
     every other: Size {
       if one != other
-          and fits(batches, i, one, options, matching)
-          and fits(batches, i, other, options, matching) {
+          and fits(stitched, batches, i, one, options, matching)
+          and fits(stitched, batches, i, other, options, matching) {
         stitched.seams[i] is :ambiguous(overlaps) and overlaps.has(one)
       }
     }
   }
 
-  // If they fit in none, the caller is told that entries may be missing.
+  // If it fits in none, the caller is told that entries may be missing, unless it's empty.
   claim stitched.seams[i] is :possible_gap
-    or any count: Size { fits(batches, i, count, options, matching) }
+    or (stitched.seams[i] is :empty and batches[i + 1].is_empty() and options.look_back > 0)
+    or any count: Size { fits(stitched, batches, i, count, options, matching) }
 }
 
-// Whether batch i and the next, just as the caller gave them, have this overlap to trust.
+// Whether batch i + 1 has this overlap to trust, with its lead just as the caller gave it or, for
+// a longer one, with the list.
 spec fn fits(
+  stitched: Stitched<Int>,
   batches: [List<Int>],
   i: Size,
   count: Size,
@@ -161,8 +213,9 @@ spec fn fits(
   matching: Set<(Int, Int)>,
 ) -> Bool {
   i + 1 < batches.size
-    and stitch.is_trusted_overlap(
-      batches[i],
+    and stitch.is_possible_overlap(
+      stitched.run_at(batches, i),
+      batches[stitched.lead_at(batches, i)],
       batches[i + 1],
       count,
       options,
@@ -183,7 +236,14 @@ pub proof fn no_entry_goes_missing(
   require true_overlaps.size == stitched.seams.size
 
   claim appear_in_order(
-    new_entries(batches, stitched.seams, true_overlaps, options, (a, b) => matching.has((a, b))),
+    new_entries(
+      stitched,
+      batches,
+      batches.size,
+      true_overlaps,
+      options,
+      (a, b) => matching.has((a, b)),
+    ),
     stitched.items,
   )
 
@@ -191,22 +251,31 @@ pub proof fn no_entry_goes_missing(
 }
 
 // The reliable items of the first batch, and then those that each later one has past its true
-// overlap. That leaves out a batch that was joined by chance, when it had no true overlap to trust.
+// overlap, for this many batches. That leaves out a batch that was joined or set aside by chance,
+// when it had no true overlap to trust.
 spec fn new_entries(
+  stitched: Stitched<Int>,
   batches: [List<Int>],
-  seams: [Seam],
+  count: Int,
   true_overlaps: [Size],
   options: Options,
   same: pure fn(Int, Int) -> Bool,
 ) -> [Int] {
-  batch = batches.last() else return []
-  if batches.size == 1 { return reliable_past(batch, 0, options) }
+  batch = batches.get(count - 1) else return []
+  if count == 1 { return reliable_past(batch, 0, options) }
 
-  i = batches.size - 2
-  earlier = new_entries(batches[..i + 1], seams, true_overlaps, options, same)
+  i = count - 2
+  earlier = new_entries(stitched, batches, count - 1, true_overlaps, options, same)
   true_overlap = true_overlaps.get(i) else 0
-  if stitch.is_trusted_overlap(batches[i], batch, true_overlap, options, same)
-      or seams.get(i) is some(:possible_gap) {
+  lead = batches[stitched.lead_at(batches, i)]
+  if stitch.is_possible_overlap(
+    stitched.run_at(batches, i),
+    lead,
+    batch,
+    true_overlap,
+    options,
+    same,
+  ) or stitched.seams.get(i) is some(:possible_gap) {
     earlier + reliable_past(batch, true_overlap, options)
   } else {
     earlier
@@ -228,9 +297,9 @@ spec fn appear_in_order(wanted: [Int], items: [Int]) -> Bool {
     or (last_wanted == last_item and appear_in_order(wanted[..wanted.size - 1], rest))
 }
 
-// Suppose that the batches were cut from one feed at `starts`. Wherever two of them truly overlap
-// by enough to trust, that overlap is reported, and they're never put closer together than they
-// were in the feed.
+// Suppose that the batches were cut from one feed at `starts`. Wherever one truly continues its
+// lead by enough to trust, that overlap is reported, and they're never put closer together than
+// they were in the feed.
 pub fn join_polls(
   feed: [Int],
   starts: [Size],
@@ -240,10 +309,11 @@ pub fn join_polls(
   claim result.seams.size == max(batches.size - 1, 0)
   claim if are_cut_from(feed, starts, batches, options) {
     every i, seam in result.seams {
-      true_step = starts[i + 1] - starts[i]
-      shared = batches[i].size - true_step
+      lead = result.lead_at(batches, i)
+      true_step = starts[i + 1] - starts[lead]
+      shared = batches[lead].size - true_step
       true_overlap = shared - options.ignored_head - options.ignored_tail
-      step = result.positions[i + 1] - result.positions[i]
+      step = result.positions[i + 1] - result.positions[lead]
       if true_step >= 0 and shared <= batches[i + 1].size and true_overlap >= options.min_overlap {
         seam.overlaps().has(true_overlap)
           and step >= true_step
@@ -255,17 +325,37 @@ pub fn join_polls(
   stitched = join_by_equality(batches, options)
   prove if are_cut_from(feed, starts, batches, options) {
     every i in 0..batches.size - 1 {
-      true_step = starts[i + 1] - starts[i]
-      shared = batches[i].size - true_step
+      lead = stitched.lead_at(batches, i)
+      true_step = starts[i + 1] - starts[lead]
+      shared = batches[lead].size - true_step
       true_overlap = shared - options.ignored_head - options.ignored_tail
       if true_step >= 0 and shared <= batches[i + 1].size and true_overlap >= options.min_overlap {
         stitch.is_trusted_overlap(
-          batches[i],
+          batches[lead],
           batches[i + 1],
           true_overlap,
           options,
           (a, b) => a == b,
         )
+      }
+    }
+  }
+
+  prove every i in 0..batches.size - 1 {
+    every count: Size {
+      lead = stitched.lead_at(batches, i)
+      shared = options.ignored_head + count + options.ignored_tail
+      step = stitched.positions[i + 1] - stitched.positions[lead]
+      if stitch.is_trusted_overlap(
+        batches[lead],
+        batches[i + 1],
+        count,
+        options,
+        (a, b) => a == b,
+      ) {
+        stitched.seams[i].overlaps().has(count)
+          and step >= batches[lead].size - shared
+          and if stitched.seams[i] is :joined(_) { step == batches[lead].size - shared }
       }
     }
   }
@@ -302,10 +392,10 @@ pub proof fn the_feed_comes_back(
     range_list(0, batches.size - 1).map(i => true_overlap_at(starts, batches, options, i))
   new_entries_appear(stitched, batches, true_overlaps, options, (a, b) => a == b)
   new_entries_are_the_feed(
+    stitched,
     feed,
     starts,
     batches,
-    stitched.seams,
     true_overlaps,
     options,
     batches.size - 1,

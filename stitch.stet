@@ -85,20 +85,21 @@ pub fn join<T: Owned + Copy>(
   claim terminates
   claim result.is_stitching_of(batches, options, same)
 
-  var stitched = Stitched<T>.new(options), lead_index = 0
+  // This lends the lead, where `add` would keep a copy of each.
+  var stitched = Stitched<T>.new(options), lead: [T] = []
   for done, batch in batches {
     // The guarantees hold after every batch, and not just at the end.
     invariant stitched.keeps_guarantees(batches[..done], options, same)
+    invariant done == 0 or identical(lead, batches[stitched.lead_at(batches[..done], done - 1)])
+    invariant stitched.run_start + lead.size <= stitched.items.size
 
     spec before = stitched
-
-    // This lends the lead, where `add` would keep a copy of each.
-    lead = if done > 0 { batches[lead_index][..] } else { batch[..0] }
-    if stitched.add_after(lead, batch, same) { lead_index = done }
+    is_new_lead = stitched.add_after(lead, batch, same)
     proof one_more_batch(before, stitched, batches[..done + 1], lead, options, same)
+    if is_new_lead { lead = batch }
   }
 
-  if batches.get(lead_index) is some(lead) { stitched.lead = lead }
+  stitched.lead = lead
   stitched
 }
 
@@ -114,7 +115,7 @@ pub fn Stitched.new(options: Options) -> Stitched<T> {
 pub fn Stitched.add<T: Owned + Copy>(edit self, take batch: List<T>, same: pure fn(T, T) -> Bool) {
   claim terminates
   claim @is_one_batch_after(old self, old @lead, old batch, same)
-  claim identical(@lead, old batch)
+  claim identical(@lead, if @has_set_aside(old batch) { old @lead } else { old batch })
 
   // Whatever batches came before, the guarantees of `join` now cover this one too.
   claim every earlier: List<List<T>> {
@@ -141,6 +142,7 @@ fn Stitched.add_after<T: Owned + Copy>(
   require @run_start + lead.size <= @items.size
 
   claim @is_one_batch_after(old self, lead, batch, same)
+  claim result == not @has_set_aside(batch)
 
   // The claim above says this too, but `stet add` needs it in short, to prove the callers' guards.
   claim @run_start + (if result { batch.size } else { lead.size }) <= @items.size
@@ -199,9 +201,7 @@ fn list_overlaps<T>(
       and options.ignored_head + count + options.ignored_tail <= min(lead.size, batch.size)
   }
 
-  claim every i in 0..overlaps.size {
-    every j in 0..i { overlaps[j] < overlaps[i] }
-  }
+  claim is_ascending(overlaps)
 
   earlier = without_edges(lead, options)
   later = without_edges(batch, options)
@@ -218,6 +218,24 @@ fn add_longer_overlaps<T>(
   options: Options,
   same: pure fn(T, T) -> Bool,
 ) {
+  proved require is_ascending(overlaps)
+  proved require every count: Size {
+    overlaps.has(count) == is_trusted_overlap(lead, batch, count, options, same)
+  }
+
+  claim is_ascending(overlaps)
+  claim every count: Size {
+    overlaps.has(count) == is_possible_overlap(run, lead, batch, count, options, same)
+  }
+
+  // The guards need this in short.
+  claim if overlaps.first() is some(first) {
+    (old overlaps).first() == first
+      or first >= options.min_overlap
+        and options.ignored_head + first + options.ignored_tail <= run.size
+        and options.ignored_head + options.ignored_tail < batch.size
+  }
+
   hint.no_inline()
   listed = without_edges(run, options)
   later = without_edges(batch, options)
@@ -271,7 +289,9 @@ pub spec fn Stitched.is_stitching_of(
 ) -> Bool {
   @options == options
     and @keeps_guarantees(batches, options, same)
-    and if batches.last() is some(last) { identical(@lead, last) }
+    and if batches.size > 0 {
+      identical(@lead, batches[@lead_at(batches, batches.size - 1)])
+    }
 }
 
 // Whether the list, the positions and the verdicts are all that the package promises.
@@ -286,7 +306,7 @@ pub spec fn Stitched.keeps_guarantees(
   @options == options
     and @positions.size == batches.size
     and (every i, batch in batches { is_intact_at(@items, @positions[i], batch, options, same) })
-    and (every position in @positions { position <= @positions[@positions.size - 1] })
+    and @knows_its_runs(batches)
     and @has_right_verdicts(batches, same)
     and @is_laid_out_by_verdicts(batches, same)
     and @keeps_first_copies(batches)
@@ -300,6 +320,61 @@ pub spec fn Seam.overlaps(self) -> [Size] {
     :joined(only) | :stale(only) => [only]
     :ambiguous(several) => several
     :possible_gap | :empty => []
+  }
+}
+
+// Whether a batch with this verdict is set aside.
+pub spec fn Seam.sets_aside(self, batch_size: Int, options: Options) -> Bool {
+  shortest = @overlaps().first() else return self is :empty
+  options.ignored_head + shortest + options.ignored_tail > batch_size
+}
+
+// Whether the latest batch, which is this one, was set aside.
+pub spec fn Stitched.has_set_aside(self, batch: [T]) -> Bool {
+  @seams.last() is some(seam) and seam.sets_aside(batch.size, @options)
+}
+
+// Whether batch i was set aside.
+pub spec fn Stitched.is_set_aside(self, batches: [List<T>], i: Int) -> Bool {
+  0 < i < batches.size and i <= @seams.size and @seams[i - 1].sets_aside(batches[i].size, @options)
+}
+
+// The lead at seam i, which is the latest batch up to i that wasn't set aside.
+pub spec fn Stitched.lead_at(self, batches: [List<T>], i: Int) -> Int {
+  claim if i >= 0 { 0 <= result <= i }
+  claim not @is_set_aside(batches, result)
+
+  if @is_set_aside(batches, i) { @lead_at(batches, i - 1) } else { i }
+}
+
+// Where the list ended at seam i, which is where the lead ends.
+pub spec fn Stitched.end_at(self, batches: [List<T>], i: Int) -> Int {
+  lead = @lead_at(batches, i)
+  if 0 <= lead < min(@positions.size, batches.size) {
+    @positions[lead] + batches[lead].size
+  } else {
+    0
+  }
+}
+
+// Where the last possible gap before seam i is, or 0 if there's none.
+pub spec fn Stitched.start_at(self, i: Int) -> Int {
+  claim result >= 0
+
+  if not 0 < i < min(@positions.size, @seams.size + 1) { return 0 }
+  if @seams[i - 1] is :possible_gap { @positions[i] } else { @start_at(i - 1) }
+}
+
+// The stretch of the list that seam i can look back over, with its edges.
+pub spec fn Stitched.run_at(self, batches: [List<T>], i: Int) -> [T] {
+  start = @start_at(i)
+  end = @end_at(batches, i)
+  if start <= end <= @items.size { @items[start..end] } else { [] }
+}
+
+pub spec fn is_ascending(overlaps: [Size]) -> Bool {
+  every i in 0..overlaps.size {
+    every j in 0..i { overlaps[j] < overlaps[i] }
   }
 }
 
@@ -321,43 +396,78 @@ pub spec fn is_trusted_overlap<T: Exact>(
     }
 }
 
-// Whether a verdict reports just the trusted overlaps, once each and from the shortest, and is only
-// ambiguous if there are several.
+// Whether a batch whose first reliable item is put on the `count`-th from the end of a run matches
+// the run wherever their reliable items meet, and that's in enough places to trust.
+pub spec fn fits_run<T: Exact>(
+  run: [T],
+  batch: [T],
+  count: Int,
+  options: Options,
+  same: pure fn(T, T) -> Bool,
+) -> Bool {
+  head = options.ignored_head
+  tail = options.ignored_tail
+  matched = min(count, batch.size - head - tail)
+  matched >= options.min_overlap
+    and head + count + tail <= run.size
+    and every i in 0..matched { same(run[run.size - tail - count + i], batch[head + i]) }
+}
+
+// Whether a batch has this trusted overlap with its lead, or a longer one within the look-back.
+pub spec fn is_possible_overlap<T: Exact>(
+  run: [T],
+  lead: [T],
+  batch: [T],
+  count: Int,
+  options: Options,
+  same: pure fn(T, T) -> Bool,
+) -> Bool {
+  if options.ignored_head + count + options.ignored_tail <= min(lead.size, batch.size) {
+    is_trusted_overlap(lead, batch, count, options, same)
+  } else {
+    count <= options.look_back and fits_run(run, batch, count, options, same)
+  }
+}
+
+// Whether a verdict reports just the possible overlaps, once each and from the shortest, and is of
+// the kind that they call for.
 pub spec fn is_right_verdict<T: Exact>(
   seam: Seam,
-  earlier: [T],
-  later: [T],
+  run: [T],
+  lead: [T],
+  batch: [T],
   options: Options,
   same: pure fn(T, T) -> Bool,
 ) -> Bool {
   overlaps = seam.overlaps()
   (seam is :ambiguous(_)) == (overlaps.size > 1)
-    and (every i in 0..overlaps.size {
-      every j in 0..i { overlaps[j] < overlaps[i] }
-    })
+    and (seam is :stale(_)) == (overlaps.size == 1 and seam.sets_aside(batch.size, options))
+    and (seam is :empty) == (options.look_back > 0 and batch.is_empty())
+    and is_ascending(overlaps)
     and every count: Size {
-      overlaps.has(count) == is_trusted_overlap(earlier, later, count, options, same)
+      overlaps.has(count) == is_possible_overlap(run, lead, batch, count, options, same)
     }
 }
 
-// How many reliable items a batch shares with the list, which holds the batch before as `listed`.
+// The overlap that places a batch, or 0 if none does.
 pub spec fn used_overlap<T: Exact>(
   overlaps: [Size],
-  listed: [T],
+  run: [T],
   batch: [T],
   options: Options,
   same: pure fn(T, T) -> Bool,
 ) -> Int {
   shortest = overlaps.first() else return 0
-  if is_trusted_overlap(listed, batch, shortest, options, same) { shortest } else { 0 }
+  if fits_run(run, batch, shortest, options, same) { shortest } else { 0 }
 }
 
-// Whether a verdict is right for the two batches as they were given, except that a lone overlap is
-// a possible gap if it doesn't fit the list's copies. That takes a test whose matches don't chain.
+// Whether a verdict is right for the batch and its lead as they were given, except that a lone
+// overlap is a possible gap if it doesn't fit the list's copies. That takes a test whose matches
+// don't chain.
 pub spec fn is_safe_verdict<T: Exact>(
   seam: Seam,
-  listed: [T],
-  previous: [T],
+  run: [T],
+  lead: [T],
   batch: [T],
   options: Options,
   same: pure fn(T, T) -> Bool,
@@ -365,54 +475,65 @@ pub spec fn is_safe_verdict<T: Exact>(
   opaque
 
   if seam is :possible_gap {
-    every count: Size {
-      if is_trusted_overlap(previous, batch, count, options, same) {
-        not is_trusted_overlap(listed, batch, count, options, same) and every other: Size {
+    (options.look_back == 0 or not batch.is_empty()) and every count: Size {
+      if is_possible_overlap(run, lead, batch, count, options, same) {
+        not fits_run(run, batch, count, options, same) and every other: Size {
           if other != count {
-            not is_trusted_overlap(previous, batch, other, options, same)
+            not is_possible_overlap(run, lead, batch, other, options, same)
           }
         }
       }
     }
   } else {
-    is_right_verdict(seam, previous, batch, options, same)
-      and if seam is :joined(only) { is_trusted_overlap(listed, batch, only, options, same) }
+    is_right_verdict(seam, run, lead, batch, options, same)
+      and if seam is :joined(only) { fits_run(run, batch, only, options, same) }
   }
 }
 
-// Whether this is `before` with one more batch, which follows `previous`.
+// Whether this is `before` with one more batch, which is judged against `lead`.
 pub spec fn Stitched.is_one_batch_after(
   self,
   before: Stitched<T>,
-  previous: [T],
+  lead: [T],
   batch: [T],
   same: pure fn(T, T) -> Bool,
 ) -> Bool {
   @options == before.options
     and @positions.size == before.positions.size + 1
     and before.positions.is_prefix_of(@positions)
-    and @positions[@positions.size - 1] + batch.size == @items.size
     and before.seams.is_prefix_of(@seams)
-    and (if before.positions.last() is some(start) {
-      is_safe_verdict(
-        @seams[@seams.size - 1],
-        before.items[start..],
-        previous,
-        batch,
-        @options,
-        same,
-      )
+    and (if @seams.last() is some(seam) {
+      is_safe_verdict(seam, before.items[before.run_start..], lead, batch, @options, same)
     })
-    and if @seams.last() is some(seam) and seam is not :possible_gap {
-      kept = before.items.size - @options.ignored_tail
-      listed = before.items[before.positions[before.positions.size - 1]..]
-      covered = @options.ignored_head + used_overlap(seam.overlaps(), listed, batch, @options, same)
-      kept >= 0
-        and covered <= batch.size
-        and identical(@items, before.items[..kept] + batch[covered..])
-    } else {
-      identical(@items, before.items + batch)
-    }
+    and @follows_its_verdict(before, batch, same)
+}
+
+// Whether the latest batch's position, and what it did to the list, are as its verdict says.
+pub spec fn Stitched.follows_its_verdict(
+  self,
+  before: Stitched<T>,
+  batch: [T],
+  same: pure fn(T, T) -> Bool,
+) -> Bool {
+  position = @positions.last() else return false
+  if @seams.last() is some(seam) and seam is not :possible_gap {
+    used = used_overlap(seam.overlaps(), before.items[before.run_start..], batch, @options, same)
+    kept = before.items.size - @options.ignored_tail
+    covered = @options.ignored_head + used
+    @run_start == before.run_start
+      and position == (if seam is :empty { before.items.size } else { kept - covered })
+      and if @has_set_aside(batch) {
+        identical(@items, before.items)
+      } else {
+        kept >= 0
+          and covered <= batch.size
+          and identical(@items, before.items[..kept] + batch[covered..])
+      }
+  } else {
+    @run_start == before.items.size
+      and position == before.items.size
+      and identical(@items, before.items + batch)
+  }
 }
 
 // Whether the list has room for a batch at this position, and holds each of its reliable items
@@ -430,60 +551,55 @@ pub spec fn is_intact_at<T: Exact>(
     }
 }
 
-// Whether each seam's verdict is right for the batches on each side of it.
+// Whether each lead lies within its run, the runs are in order, and the latest ends the list.
+pub spec fn Stitched.knows_its_runs(self, batches: [List<T>]) -> Bool {
+  last = batches.size - 1
+  @positions.size == batches.size
+    and @run_start == @start_at(last)
+    and @items.size == @end_at(batches, last)
+    and every i in 0..batches.size {
+      @start_at(i) <= min(@run_start, @positions[@lead_at(batches, i)])
+        and @end_at(batches, i) <= @items.size
+    }
+}
+
+// Whether each seam's verdict is right for its batch and that one's lead.
 pub spec fn Stitched.has_right_verdicts(
   self,
   batches: [List<T>],
   same: pure fn(T, T) -> Bool,
 ) -> Bool {
   @positions.size == batches.size and every i, seam in @seams {
-    end = @positions[i] + batches[i].size
-    end <= @items.size
-      and is_safe_verdict(
-        seam,
-        @items[@positions[i]..end],
-        batches[i],
-        batches[i + 1],
-        @options,
-        same,
-      )
+    lead = batches[@lead_at(batches, i)]
+    is_safe_verdict(seam, @run_at(batches, i), lead, batches[i + 1], @options, same)
   }
 }
 
-// Whether the batches run from one end of the list to the other, and each shares with the one
-// before just the overlap that's used and the edges around it, or nothing at a possible gap.
+// Whether the first batch starts the list, and each other starts back from its lead's end by just
+// the overlap that's used and the edges around it, or at that end if it's empty or follows a gap.
 pub spec fn Stitched.is_laid_out_by_verdicts(
   self,
   batches: [List<T>],
   same: pure fn(T, T) -> Bool,
 ) -> Bool {
-  last = batches.size - 1
   @positions.size == batches.size
-    and (last < 0 or @positions[0] == 0 and @positions[last] + batches[last].size == @items.size)
+    and (batches.is_empty() or @positions[0] == 0)
     and every i, seam in @seams {
-      end = @positions[i] + batches[i].size
-      shared = end - @positions[i + 1]
-      end <= @items.size
-        and if seam is :possible_gap {
-          shared == 0
-        } else {
-          listed = @items[@positions[i]..end]
-          used = used_overlap(seam.overlaps(), listed, batches[i + 1], @options, same)
-          shared == @options.ignored_head + used + @options.ignored_tail
-        }
+      back = @end_at(batches, i) - @positions[i + 1]
+      if seam is :possible_gap | :empty {
+        back == 0
+      } else {
+        used = used_overlap(seam.overlaps(), @run_at(batches, i), batches[i + 1], @options, same)
+        back == @options.ignored_head + used + @options.ignored_tail
+      }
     }
 }
 
 // Whether the list holds a batch's own copy of each reliable item that lies past the reliable items
-// of the batch before.
+// of its lead.
 pub spec fn Stitched.keeps_first_copies(self, batches: [List<T>]) -> Bool {
   @positions.size == batches.size and every i, batch in batches {
-    taken = if i == 0 {
-      0
-    } else {
-      @positions[i - 1] + batches[i - 1].size - @options.ignored_tail
-    }
-
+    taken = if i == 0 { 0 } else { @end_at(batches, i - 1) - @options.ignored_tail }
     @positions[i] + batch.size <= @items.size
       and every j in @options.ignored_head..batch.size - @options.ignored_tail {
         if @positions[i] + j >= taken { identical(@items[@positions[i] + j], batch[j]) }
@@ -493,13 +609,15 @@ pub spec fn Stitched.keeps_first_copies(self, batches: [List<T>]) -> Bool {
 
 // Whether the ignored edges are in the list beside each possible gap, and at the list's two ends.
 pub spec fn Stitched.keeps_unjoined_edges(self, batches: [List<T>]) -> Bool {
-  @positions.size == batches.size and every i, batch in batches {
+  @positions.size == batches.size and every i in 0..batches.size {
+    lead = @lead_at(batches, i)
+    batch = batches[lead]
     is_first_of_run = i == 0 or @seams[i - 1] is :possible_gap
     is_last_of_run = i == batches.size - 1 or @seams[i] is :possible_gap
-    @positions[i] + batch.size <= @items.size and every j in 0..batch.size {
+    @positions[lead] + batch.size <= @items.size and every j in 0..batch.size {
       if (is_first_of_run and j < @options.ignored_head)
           or (is_last_of_run and j >= batch.size - @options.ignored_tail) {
-        identical(@items[@positions[i] + j], batch[j])
+        identical(@items[@positions[lead] + j], batch[j])
       }
     }
   }

@@ -10,14 +10,14 @@ proof fn new_entries_appear(
   require stitched.is_stitching_of(batches, options, same)
 
   claim appear_in_order(
-    new_entries(batches, stitched.seams, true_overlaps, options, same),
+    new_entries(stitched, batches, batches.size, true_overlaps, options, same),
     stitched.items,
   )
 
   if batches.size > 0 {
     last = batches.size - 1
     new_entries_appear_up_to(stitched, batches, true_overlaps, options, same, last)
-    entries = new_entries(batches, stitched.seams, true_overlaps, options, same)
+    entries = new_entries(stitched, batches, batches.size, true_overlaps, options, same)
     more_items(
       entries,
       stitched.items,
@@ -27,19 +27,17 @@ proof fn new_entries_appear(
   }
 }
 
-// Where the reliable items of a batch end in the list.
+// Where the list's reliable items ended after batch i.
 spec fn reliable_end(
   stitched: Stitched<Int>,
   batches: [List<Int>],
   options: Options,
   i: Int,
 ) -> Int {
-  position = stitched.positions.get(i) else return 0
-  batch = batches.get(i) else return 0
-  max(position + batch.size - options.ignored_tail, 0)
+  max(stitched.end_at(batches, i) - options.ignored_tail, 0)
 }
 
-// The new entries up to batch i lie before that batch's ignored tail.
+// The new entries up to batch i lie before the ignored tail that the list then had.
 proof fn new_entries_appear_up_to(
   stitched: Stitched<Int>,
   batches: [List<Int>],
@@ -53,46 +51,56 @@ proof fn new_entries_appear_up_to(
 
   claim reliable_end(stitched, batches, options, i) <= stitched.items.size
   claim appear_in_order(
-    new_entries(batches[..i + 1], stitched.seams, true_overlaps, options, same),
+    new_entries(stitched, batches, i + 1, true_overlaps, options, same),
     stitched.items[..reliable_end(stitched, batches, options, i)],
   )
 
   end = reliable_end(stitched, batches, options, i)
   if i > 0 {
     new_entries_appear_up_to(stitched, batches, true_overlaps, options, same, i - 1)
-    earlier = new_entries(batches[..i], stitched.seams, true_overlaps, options, same)
+    earlier = new_entries(stitched, batches, i, true_overlaps, options, same)
     earlier_end = reliable_end(stitched, batches, options, i - 1)
     true_overlap = true_overlaps.get(i - 1) else 0
     seam = stitched.seams[i - 1]
-    listed =
-      stitched.items[stitched.positions[i - 1]..stitched.positions[i - 1] + batches[i - 1].size]
-    used_overlap_is_shortest(seam, listed, batches[i - 1], batches[i], true_overlap, options, same)
-    if stitch.is_trusted_overlap(batches[i - 1], batches[i], true_overlap, options, same)
+    run = stitched.run_at(batches, i - 1)
+    lead = batches[stitched.lead_at(batches, i - 1)]
+    used_overlap_is_shortest(seam, run, lead, batches[i], true_overlap, options, same)
+    if stitched.is_set_aside(batches, i) {
+      prove end == earlier_end
+      prove new_entries(stitched, batches, i + 1, true_overlaps, options, same) == earlier
+    } else if stitch.is_possible_overlap(run, lead, batches[i], true_overlap, options, same)
         or seam is :possible_gap {
       fresh = reliable_past(batches[i], true_overlap, options)
       more_entries(earlier, stitched.items, earlier_end, end - fresh.size, end)
     } else {
       more_items(earlier, stitched.items, earlier_end, end)
     }
+  } else {
+    first = reliable_past(batches[0], 0, options)
+    prove stitched.end_at(batches, 0) == batches[0].size
+    prove first == stitched.items[end - first.size..end]
+    more_entries([], stitched.items, 0, end - first.size, end)
   }
 }
 
-// The overlap that's used fits in the batch, and is no longer than any that's trusted as given.
+// The first overlap that a verdict lists is no longer than any that's possible.
 proof fn used_overlap_is_shortest(
   seam: Seam,
-  listed: [Int],
-  previous: [Int],
+  run: [Int],
+  lead: [Int],
   batch: [Int],
   count: Size,
   options: Options,
   same: pure fn(Int, Int) -> Bool,
 ) {
-  require stitch.is_safe_verdict(seam, listed, previous, batch, options, same)
+  require stitch.is_safe_verdict(seam, run, lead, batch, options, same)
 
-  claim if seam.overlaps().first() is some(used) {
-    options.ignored_head + used + options.ignored_tail <= batch.size
-      and if stitch.is_trusted_overlap(previous, batch, count, options, same) { used <= count }
+  claim if seam is not :possible_gap
+      and stitch.is_possible_overlap(run, lead, batch, count, options, same) {
+    seam.overlaps().first() is some(used) and used <= count
   }
+
+  claim seam.overlaps().is_empty() == (seam is :possible_gap | :empty)
 }
 
 // More items in the list lose nothing that was there.
@@ -121,14 +129,15 @@ proof fn more_entries(wanted: [Int], items: [Int], end: Int, from: Int, to: Int)
 
 // If every poll came in time, the new entries up to the last of them are one stretch of the feed.
 proof fn new_entries_are_the_feed(
+  stitched: Stitched<Int>,
   feed: [Int],
   starts: [Size],
   batches: [List<Int>],
-  seams: [Seam],
   true_overlaps: [Size],
   options: Options,
   last: Size,
 ) {
+  require stitched.is_stitching_of(batches, options, (a, b) => a == b)
   require are_cut_from(feed, starts, batches, options), are_polled_in_time(starts, batches, options)
   require last < batches.size, true_overlaps.size == batches.size - 1
   require every i, overlap in true_overlaps {
@@ -138,10 +147,29 @@ proof fn new_entries_are_the_feed(
   decreases last
 
   claim starts[0] <= starts[last]
-  claim new_entries(batches[..last + 1], seams, true_overlaps, options, (a, b) => a == b)
+  claim stitched.lead_at(batches, last) == last
+  claim new_entries(stitched, batches, last + 1, true_overlaps, options, (a, b) => a == b)
     == polled_entries(feed, starts, batches[..last + 1], options)
 
   if last > 0 {
-    new_entries_are_the_feed(feed, starts, batches, seams, true_overlaps, options, last - 1)
+    new_entries_are_the_feed(stitched, feed, starts, batches, true_overlaps, options, last - 1)
+    i = last - 1
+    run = stitched.run_at(batches, i)
+    prove stitch.is_trusted_overlap(
+      batches[i],
+      batches[last],
+      true_overlaps[i],
+      options,
+      (a, b) => a == b,
+    )
+    used_overlap_is_shortest(
+      stitched.seams[i],
+      run,
+      batches[i],
+      batches[last],
+      true_overlaps[i],
+      options,
+      (a, b) => a == b,
+    )
   }
 }

@@ -5,39 +5,81 @@ proof fn one_more_batch<T: Owned>(
   before: Stitched<T>,
   after: Stitched<T>,
   batches: [List<T>],
-  previous: [T],
+  lead: [T],
   options: Options,
   same: pure fn(T, T) -> Bool,
 ) {
   require batches.size > 0
   require before.keeps_guarantees(batches[..batches.size - 1], options, same)
-  require if batches.size > 1 { identical(previous, batches[batches.size - 2]) }
-  require after.is_one_batch_after(before, previous, batches[batches.size - 1], same)
-
-  claim after.keeps_guarantees(batches, options, same)
-
-  prove every i, batch in batches {
-    is_intact_at(after.items, after.positions[i], batch, options, same)
+  require if batches.size > 1 {
+    identical(lead, batches[before.lead_at(batches[..batches.size - 1], batches.size - 2)])
   }
 
-  prove every i, seam in after.seams {
-    start = after.positions[i]
-    is_safe_verdict(
-      seam,
-      after.items[start..start + batches[i].size],
-      batches[i],
-      batches[i + 1],
+  require after.is_one_batch_after(before, lead, batches[batches.size - 1], same)
+
+  claim after.keeps_guarantees(batches, options, same)
+  claim after.lead_at(batches, batches.size - 1)
+    == if after.has_set_aside(batches[batches.size - 1]) {
+      before.lead_at(batches[..batches.size - 1], batches.size - 2)
+    } else {
+      batches.size - 1
+    }
+
+  last = batches.size - 1
+  earlier = batches[..last]
+  batch = batches[last]
+  prove every i in 0..last {
+    after.lead_at(batches, i) == before.lead_at(earlier, i)
+      and after.start_at(i) == before.start_at(i)
+      and after.end_at(batches, i) == before.end_at(earlier, i)
+  } by {
+    history_stays(before, after, batches, i)
+  }
+
+  prove before.knows_its_runs(earlier)
+  prove before.run_start + (if last > 0 { lead.size } else { 0 }) <= before.items.size
+  prove after.is_set_aside(batches, last) == after.has_set_aside(batch)
+  if last > 0 {
+    verdict_is_in_bounds(
+      after.seams[last - 1],
+      before.items[before.run_start..],
+      lead,
+      batch,
       options,
       same,
     )
+  }
+
+  prove after.items.size >= before.items.size
+  prove every at in 0..before.items.size {
+    if at < before.items.size - options.ignored_tail
+        or at < before.run_start + options.ignored_head {
+      identical(after.items[at], before.items[at])
+    }
+  }
+
+  prove after.knows_its_runs(batches)
+  prove is_intact_at(after.items, after.positions[last], batch, options, same)
+  prove every i in 0..last {
+    is_intact_at(after.items, after.positions[i], batches[i], options, same)
+  }
+
+  prove every i, seam in after.seams {
+    run = after.run_at(batches, i)
+    was = before.run_at(earlier, i)
+    is_safe_verdict(seam, run, batches[after.lead_at(batches, i)], batches[i + 1], options, same)
+      and used_overlap(seam.overlaps(), run, batches[i + 1], options, same)
+        == used_overlap(seam.overlaps(), was, batches[i + 1], options, same)
   } by {
-    start = after.positions[i]
-    end = start + batches[i].size
+    if i == last - 1 {
+      prove identical(before.run_at(earlier, i), before.items[before.run_start..])
+    }
+
     tail_is_ignored(
       seam,
-      before.items[start..end],
-      after.items[start..end],
-      batches[i],
+      before.run_at(earlier, i),
+      after.run_at(batches, i),
+      batches[after.lead_at(batches, i)],
       batches[i + 1],
       options,
       same,
@@ -52,19 +94,63 @@ proof fn one_more_batch<T: Owned>(
   prove after.holds_only_captured_items(batches)
 }
 
-// A verdict stays right when the next batch replaces an ignored tail in the list.
-proof fn tail_is_ignored<T: Exact>(
+// One more batch changes no earlier seam's lead or run.
+proof fn history_stays<T: Owned>(
+  before: Stitched<T>,
+  after: Stitched<T>,
+  batches: [List<T>],
+  i: Size,
+) {
+  require before.options == after.options, before.positions.size == batches.size - 1
+  require before.positions.is_prefix_of(after.positions), before.seams.is_prefix_of(after.seams)
+  require i < batches.size - 1
+  decreases i
+
+  claim after.lead_at(batches, i) == before.lead_at(batches[..batches.size - 1], i)
+  claim after.start_at(i) == before.start_at(i)
+
+  if i > 0 { history_stays(before, after, batches, i - 1) }
+}
+
+// A batch that has an overlap lies within its run, and one that's set aside fits there.
+proof fn verdict_is_in_bounds<T: Exact>(
   seam: Seam,
-  listed: [T],
-  replaced: [T],
-  previous: [T],
+  run: [T],
+  lead: [T],
   batch: [T],
   options: Options,
   same: pure fn(T, T) -> Bool,
 ) {
-  require is_safe_verdict(seam, listed, previous, batch, options, same)
-  require listed.size == replaced.size
-  require every j in 0..listed.size - options.ignored_tail { identical(listed[j], replaced[j]) }
+  require is_safe_verdict(seam, run, lead, batch, options, same), lead.size <= run.size
 
-  claim is_safe_verdict(seam, replaced, previous, batch, options, same)
+  claim if seam is :empty { batch.is_empty() }
+  claim if seam is not :possible_gap | :empty {
+    seam.overlaps().first() is some(shortest)
+      and options.ignored_head + shortest + options.ignored_tail <= run.size
+      and options.ignored_head + options.ignored_tail < batch.size
+      and if seam.sets_aside(batch.size, options) { fits_run(run, batch, shortest, options, same) }
+  }
+}
+
+// A verdict stays right when a later batch replaces an ignored tail in the list.
+proof fn tail_is_ignored<T: Exact>(
+  seam: Seam,
+  run: [T],
+  replaced: [T],
+  lead: [T],
+  batch: [T],
+  options: Options,
+  same: pure fn(T, T) -> Bool,
+) {
+  require is_safe_verdict(seam, run, lead, batch, options, same)
+  require run.size == replaced.size
+  require every j in 0..run.size - options.ignored_tail { identical(run[j], replaced[j]) }
+
+  claim is_safe_verdict(seam, replaced, lead, batch, options, same)
+  claim used_overlap(seam.overlaps(), replaced, batch, options, same)
+    == used_overlap(seam.overlaps(), run, batch, options, same)
+
+  prove every count: Size {
+    fits_run(run, batch, count, options, same) == fits_run(replaced, batch, count, options, same)
+  }
 }

@@ -79,13 +79,21 @@ fn use_every_call<T: Owned + Copy>(batch: List<T>, same: pure fn(T, T) -> Bool) 
   Console.print("{added.items.size} {added.seams}")
 }
 
+fn look_back() {
+  options = Options { min_overlap: 2, look_back: 10 }
+  var feed = stitch.join<Int>([[1, 2, 3], []], options, (a, b) => a == b)
+  feed.add([1, 2], (a, b) => a == b)
+  Console.print("{feed.items.size} {feed.seams}")
+}
+
 fn main() {
   use_every_call<Int>([1, 2, 3], (a, b) => a == b)
   use_every_call<F64>([1.0, 5.0], (a, b) => (a - b).abs() <= 0.5)
   use_every_call<Text>(["a", "a"], (a, b) => b.starts_with(a))
   use_every_call<Post>([Post { words: "hi", likes: 0 }], (a, b) => a.words == b.words)
+  look_back()
 }
 END
 passes prove
 prints "3 [joined (overlap 3)]" "2 [joined (overlap 2)]" "5 [ambiguous (overlaps [1, 2])]" \
-  "1 [joined (overlap 1)]"
+  "1 [joined (overlap 1)]" "3 [empty, stale (overlap 3)]"
