@@ -1,5 +1,5 @@
 // This file is only here for its proofs, and the package's users can't import it.
-part proofs/entries
+part proofs/entries, proofs/set_aside
 
 import ./stitch { Options, Seam, Stitched }
 
@@ -165,6 +165,53 @@ pub proof fn no_look_back_means_the_batch_before(
   if i > 0 {
     no_look_back_means_the_batch_before(stitched, batches, i - 1, options, matching)
   }
+}
+
+// Adds all of the batches to one list, and all but batch i to another. If that one was set aside,
+// the lists are the same, and so is every other batch's position and verdict.
+pub fn poll_with_and_without(
+  batches: [List<Int>],
+  i: Size,
+  options: Options,
+  matching: Set<(Int, Int)>,
+) -> (Stitched<Int>, Stitched<Int>) {
+  require 0 < i < batches.size
+
+  claim result.0.positions.size == batches.size
+  claim if result.0.seams[i - 1].sets_aside(batches[i].size, options) {
+    result.1.items == result.0.items
+      and result.1.positions == result.0.positions.without(i)
+      and result.1.seams == result.0.seams.without(i - 1)
+  }
+
+  var all = poll_by_any_test(batches[..i], options, matching)
+  var rest = all
+  all.add(batches[i], (a, b) => matching.has((a, b)))
+  spec is_set_aside = all.seams[i - 1].sets_aside(batches[i].size, options)
+  spec verdict = all.seams[i - 1]
+  for next in i + 1..batches.size {
+    invariant all.positions.size == next and rest.positions.size == next - 1
+    invariant all.seams[i - 1] == verdict
+    invariant if is_set_aside { is_without(rest, all, i) }
+
+    spec all_before = all
+    spec rest_before = rest
+    all.add(batches[next], (a, b) => matching.has((a, b)))
+    rest.add(batches[next], (a, b) => matching.has((a, b)))
+    prove if is_set_aside { is_without(rest, all, i) } by {
+      still_without(
+        rest_before,
+        rest,
+        all_before,
+        all,
+        i,
+        batches[next],
+        (a, b) => matching.has((a, b)),
+      )
+    }
+  }
+
+  (all, rest)
 }
 
 // One harm that must never happen is that a guess passes for a certainty. Whatever the test, and

@@ -114,8 +114,7 @@ pub fn Stitched.new(options: Options) -> Stitched<T> {
 // the batch continues its lead, its items replace the lead's ignored tail.
 pub fn Stitched.add<T: Owned + Copy>(edit self, take batch: List<T>, same: pure fn(T, T) -> Bool) {
   claim terminates
-  claim @is_one_batch_after(old self, old @lead, old batch, same)
-  claim identical(@lead, if @has_set_aside(old batch) { old @lead } else { old batch })
+  claim @is_added_to(old self, old batch, same)
 
   // Whatever batches came before, the guarantees of `join` now cover this one too.
   claim every earlier: List<List<T>> {
@@ -506,6 +505,26 @@ pub spec fn Stitched.is_one_batch_after(
       is_safe_verdict(seam, before.items[before.run_start..], lead, batch, @options, same)
     })
     and @follows_its_verdict(before, batch, same)
+}
+
+// Whether this is what `add` makes of `before`.
+pub spec fn Stitched.is_added_to(
+  self,
+  before: Stitched<T>,
+  batch: [T],
+  same: pure fn(T, T) -> Bool,
+) -> Bool {
+  @is_one_batch_after(before, before.lead, batch, same)
+    and identical(@lead[..], if @has_set_aside(batch) { before.lead[..] } else { batch })
+}
+
+// Whether the two agree in all that the next batch is judged by.
+pub spec fn Stitched.is_ready_like(self, other: Stitched<T>) -> Bool {
+  @options == other.options
+    and @positions.is_empty() == other.positions.is_empty()
+    and identical(@items, other.items)
+    and identical(@lead, other.lead)
+    and @run_start == other.run_start
 }
 
 // Whether the latest batch's position, and what it did to the list, are as its verdict says.

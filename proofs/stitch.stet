@@ -154,3 +154,91 @@ proof fn tail_is_ignored<T: Exact>(
     fits_run(run, batch, count, options, same) == fits_run(replaced, batch, count, options, same)
   }
 }
+
+// Two lists that are ready alike give the next batch the same answer, and stay alike.
+internal proof fn adding_has_one_answer<T: Owned>(
+  one_before: Stitched<T>,
+  one: Stitched<T>,
+  other_before: Stitched<T>,
+  other: Stitched<T>,
+  batch: [T],
+  same: pure fn(T, T) -> Bool,
+) {
+  require one_before.is_ready_like(other_before), not one_before.positions.is_empty()
+  require one.is_added_to(one_before, batch, same), other.is_added_to(other_before, batch, same)
+
+  claim one.seams.last() == other.seams.last()
+  claim one.positions.last() == other.positions.last()
+  claim one.is_ready_like(other)
+
+  only_one_verdict_is_safe(
+    one.seams[one.seams.size - 1],
+    other.seams[other.seams.size - 1],
+    one_before.items[one_before.run_start..],
+    one_before.lead,
+    batch,
+    one.options,
+    same,
+  )
+}
+
+proof fn only_one_verdict_is_safe<T: Exact>(
+  one: Seam,
+  other: Seam,
+  run: [T],
+  lead: [T],
+  batch: [T],
+  options: Options,
+  same: pure fn(T, T) -> Bool,
+) {
+  require is_safe_verdict(one, run, lead, batch, options, same)
+  require is_safe_verdict(other, run, lead, batch, options, same)
+
+  claim one == other
+
+  if one is not :possible_gap and other is not :possible_gap {
+    ascending_lists_agree(one.overlaps(), other.overlaps())
+  } else if one is not :possible_gap {
+    gap_is_the_only_verdict(one, run, lead, batch, options, same)
+  } else if other is not :possible_gap {
+    gap_is_the_only_verdict(other, run, lead, batch, options, same)
+  }
+}
+
+proof fn gap_is_the_only_verdict<T: Exact>(
+  seam: Seam,
+  run: [T],
+  lead: [T],
+  batch: [T],
+  options: Options,
+  same: pure fn(T, T) -> Bool,
+) {
+  require is_safe_verdict(:possible_gap, run, lead, batch, options, same)
+  require is_safe_verdict(seam, run, lead, batch, options, same)
+
+  claim seam is :possible_gap
+
+  prove every count in seam.overlaps() {
+    is_possible_overlap(run, lead, batch, count, options, same)
+  }
+
+  if seam is :ambiguous(several) { prove several[0] < several[1] }
+}
+
+// Ascending lists that have the same members are equal.
+proof fn ascending_lists_agree(one: [Size], other: [Size]) {
+  require is_ascending(one), is_ascending(other)
+  require every count in one { other.has(count) }
+  require every count in other { one.has(count) }
+  decreases one.size
+
+  claim one == other
+
+  if one.size > 0 {
+    prove other.has(one[0]) and one.has(other[0])
+    prove one[0] == other[0]
+    ascending_lists_agree(one[1..], other[1..])
+  } else if other.size > 0 {
+    prove one.has(other[0])
+  }
+}
