@@ -1,7 +1,10 @@
 # Notes
 
 ## Open questions
-There are none.
+**Should the look-back stop at an ambiguous seam, as it does at a possible gap?** Today it doesn't, as the ticket for the look-back says. But the repeats that such a seam leaves can hide a true longer overlap, and a chance match further back then drops new entries, which strains rule 5.
+- With a minimum of 1 and a look-back of 10, the feed [1, 2, 2, 1, 2, 2, 1] polled as [1, 2, 2, 1, 2, 2], [2, 2] and [1, 2, 2, 1] comes back as [1, 2, 2, 1, 2, 2, 2]. The last poll is called stale, and the last 1 is lost, though that poll covers all of its lead. With no look-back, it's a possible gap and nothing is lost.
+- The same three polls could come from a feed in which the last one really is stale, so no program can tell. This is taken as the accepted limit that new entries can be taken for stale, and rule 5 as covering a longer overlap only if it matches the list.
+- Stopping at ambiguous seams would keep those entries, but a stale poll that reaches across one would then always be a possible gap.
 
 ## Rules that must always hold
 These hold at any look-back. A seam lies between a batch and its lead, which is the latest earlier batch that wasn't set aside. At a look-back of 0, that's always the batch before.

@@ -29,7 +29,7 @@ Each batch has to run in the same direction as the batches do, so if a service l
 |-|-|
 | `stitch.join(batches, options, same)` | Stitches the batches, and returns a `Stitched`. |
 | `stitch.Stitched<T>.new(options)` | Starts with no batches. |
-| `stitched.add(batch, same)` | Adds one batch as it arrives, with the result that `join` would give. It keeps the batch until the next one comes. |
+| `stitched.add(batch, same)` | Adds one batch as it arrives, with the result that `join` would give. It keeps the batch for as long as that's the lead. |
 
 `same(earlier, later)` is your equality test. It may look at only some fields, or allow a tolerance.
 
@@ -37,57 +37,92 @@ Each batch has to run in the same direction as the batches do, so if a service l
 |-|-|
 | `min_overlap` | The fewest matched items to trust, at least 1. Set it high enough that a match by chance is unlikely, since one looks just like a real overlap. |
 | `ignored_head`, `ignored_tail` | How many items at the start and the end of each batch are unreliable, such as a half-written last line. They're never compared and don't count toward an overlap. Both are 0 unless you set them. |
+| `look_back` | How many reliable items from the list's end to search for a poll's start, so that stale, short and empty polls do no harm. It's 0 unless you set it. See Looking back, below. |
 
-A `Stitched` has `items`, `positions` and `seams`. Item `j` of batch `i` is at `items[positions[i] + j]`, counting its ignored head, and `seams[i]` lies between batches `i` and `i + 1`.
+A `Stitched` has `items`, `positions` and `seams`. Item `j` of batch `i` is at `items[positions[i] + j]`, counting its ignored head, and `seams[i]` is the verdict on batch `i + 1`. Each batch is judged against its *lead*, which is the latest earlier batch that wasn't set aside. With no look-back, that's the batch before. An overlap of k puts a batch's first reliable item on the k-th reliable item from the list's end.
 
 | Verdict | Meaning |
 |-|-|
-| `:joined(overlap)` | There's one trusted overlap, of this many matched items. |
+| `:joined(overlap)` | There's one trusted overlap, of this many matched items, and the batch reaches the list's end. |
 | `:ambiguous(overlaps)` | There are several, listed from the shortest. That one was used if it could be, so the list may repeat items here. |
-| `:possible_gap` | There's none that can be used. The batch follows the one before, and the ignored edges of both are kept. |
+| `:possible_gap` | There's none that can be used. The batch follows its lead, and the ignored edges of both are kept. |
+| `:stale(overlap)` | There's one, but it's more than the batch's count of reliable items, so the batch has nothing new. It takes a look-back. |
+| `:empty` | The batch has no items, and isn't the first. Its position is the list's length at that time. It takes a look-back. |
 
 Where batches overlap, an ignored edge gives way to the neighbor's item at that place. Beside a possible gap, and at the two ends of the list, nothing can replace an edge, so those items are still unreliable.
 
+### Looking back
+A real service sometimes returns an older window, or a reply that's cut short or empty. With no look-back, each of those makes a false possible gap, and repeats.
+
+```stet
+import local/stitch { Options }
+
+fn main() {
+  polls: List<List<Int>> = [[1, 2, 3, 4], [3, 4, 5, 6], [2, 3, 4, 5], [], [5, 6, 7]]
+  feed = stitch.join(polls, Options { min_overlap: 2, look_back: 8 }, (a, b) => a == b)
+
+  Console.print("{feed.items}")  // [1, 2, 3, 4, 5, 6, 7]
+  Console.print("{feed.seams}")  // [joined (overlap 2), stale (overlap 5), empty, joined (overlap 2)]
+}
+```
+
+Overlaps between a batch and its lead are found as usual, even if they exceed the look-back. Each *longer* overlap up to the look-back is tried too, which is one that's more than the lead's count of reliable items or the batch's. It's trusted if the batch's reliable items match the list's copies wherever they fall on its reliable items, and at least `min_overlap` do.
+
+A batch is *set aside* if it's empty, or if the overlap used is more than its count of reliable items, whether it's stale or ambiguous. It gets its position and verdict, but adds nothing and replaces nothing, not even an ignored tail. So a position can be lower than the one before. Any real gap shows at the next batch that has items.
+
+**To choose it,** add the size of your largest poll to the most entries that a stale reply can lag by. For polls of 50 that can be 100 entries behind, use 150. Go no higher than you need, and raise `min_overlap` with it if entries can repeat. A look-back of 1 only sets empty polls aside.
+
+**Its limits:**
+- Chance has more places to match, so new entries can be taken for stale, and are then lost. With a minimum of 2, the feed [1, 2, 3, 4, 1, 2] polled as [1, 2, 3, 4] and [1, 2] comes back as [1, 2, 3, 4]. More seams are ambiguous too, and a stale poll that could also be new is taken as new.
+- A poll is still a possible gap if it reaches too far back: past the look-back, past the list's first reliable item or across a possible gap.
+- It can also be one if it reaches across repeats that an ambiguous seam left, since the list differs from the feed there. Or it can match somewhere else by chance, and lose its new entries.
+- A poll that has items, but fewer reliable ones than the minimum, is still a possible gap, and so is the poll after an empty first one.
+
 ### With a tolerance
-Overlaps are found between the two batches as you gave them. But the list keeps the first copy of each item, and later readings can drift too far from that to pass your test. If the shortest overlap doesn't fit the list's copies, no overlap is used, and the list repeats the items that the batches share. The seam is then a possible gap if that was its only overlap. If it has several, it's ambiguous and lists them all, as usual.
+Overlaps with the lead are found between the two batches as you gave them. But the list keeps the first copy of each item, and later readings can drift too far from that to pass your test. If the shortest overlap doesn't fit the list's copies, no overlap is used, and the list repeats the items that the batches share. The seam is then a possible gap if that was its only overlap. If it has several, it's ambiguous and lists them all, as usual.
 
 ## What these choices cost
 - **An ambiguous seam uses its shortest overlap.** So a feed of equal entries grows on every poll, even if nothing is new. With a minimum of 1, four polls of [7, 7, 7] give nine items.
 - **An overlap below the minimum isn't listed, and doesn't make a seam ambiguous.** So if that's the true one, a longer chance match is called joined, and entries are lost with no warning. With a minimum of 2, the feed [1, 7, 7, 7, 2] polled as [1, 7, 7] and [7, 7, 2] comes back as [1, 7, 7, 2].
 - **Ignored edges are kept beside a possible gap and at the list's two ends.** So the list can hold unreliable items there, such as a half-written line, and nothing in `items` marks them.
 - **A lone overlap that doesn't fit the list's copies is a possible gap.** So the verdict doesn't tell drift from a real gap, and the shared items repeat. With a minimum of 1 and numbers the same if within 1, one entry read as [10], [11] and [12] gives [10, 12], with a possible gap before the 12.
-- **An empty or very short poll isn't skipped over.** A batch with fewer reliable items than the minimum has a possible gap on each side, and its neighbors' shared items appear twice. [1, 2, 3], [] and [2, 3, 4] give [1, 2, 3, 2, 3, 4], though nothing was missed.
+- **A very short poll isn't skipped over, and with no look-back nor is an empty one.** A batch with fewer reliable items than the minimum has a possible gap on each side, and its neighbors' shared items appear twice. With no look-back, [1, 2, 3], [] and [2, 3, 4] give [1, 2, 3, 2, 3, 4], though nothing was missed.
 
 ## Speed
 A seam costs one to three comparisons for each item, if items seldom repeat: 200,000 batches of 50 took 0.06 s. Long runs of repeats cost up to half the square of the batch size, since each overlap is tested and none is inferred. Two batches of 20,000 equal numbers took 0.1 s, and two of 200,000 took 14 s.
 
+A look-back adds about one comparison to a seam for each item that it reaches, however long the list is: 300,000 polls of 50 took 0.09 s with a look-back of 200. In long runs of repeats, it adds up to the look-back times the batch size.
+
 ## What's proved
 These are proved for any options, on Ints and on Texts, with any equality test at all. They hold of what `join` returns. They also hold after every `add`, whether you began with `Stitched.new` or with `join`, as long as you pass the same test each time.
 - Every batch, apart from its ignored edges, appears intact at its position: each item there is the batch's own, or one that your test calls the same. Where reliable items overlap, the list has the first copy.
-- A seam is ambiguous just when its two batches, as you gave them, have several trusted overlaps, and it lists exactly those. It's joined just when they have only one, and that fits the list's copies too. Otherwise it's a possible gap.
-- A possible gap loses nothing: the two batches share no place, and the edges that face each other are kept.
-- Each batch is placed by its shortest overlap, or by none if that doesn't fit the list's copies. Every item of the list came from a batch that covers its place.
-- `join` and `add` always return and never panic, if your test does likewise. (A `min_overlap` below 1 or a negative edge panics earlier, where you build the `Options`. That's checked at run time.)
+- A seam is ambiguous just when it has several trusted overlaps, and it lists exactly those. They're the ones between the batch and its lead as you gave them, and the longer ones within the look-back. It's joined or stale just when it has only one, and that fits the list's copies too, and it's stale if that's more than the batch's count of reliable items. It's empty just when the batch is and the look-back is above 0. Otherwise it's a possible gap.
+- A possible gap loses nothing: the batch and its lead share no place, and the edges that face each other are kept.
+- Each batch is placed by its shortest overlap, or by none if that doesn't fit the list's copies. No overlap reaches past the list's first reliable item or across a possible gap. Every item of the list came from a batch that covers its place.
+- `join` and `add` always return and never panic, if your test does likewise. (A `min_overlap` below 1 or a negative edge or look-back panics earlier, where you build the `Options`. That's checked at run time.)
 
-For a caller who polls, `add` never changes an earlier position or verdict, and the only items that it can replace are the last `ignored_tail` of the list. That holds even if the test changes between calls.
+For a caller who polls, `add` never changes an earlier position or verdict, and the only items that it can replace are the last `ignored_tail` of the list. A batch that's set aside leaves the list as it was. That holds even if the test changes between calls.
 
 These are proved on Ints:
-- No entry goes missing, under any test, for `join` and `add` alike. If a batch's true overlap is long enough to trust and passes your test, or its seam is a possible gap, then each of its new reliable entries has a place of its own in the list, in order.
-- So with `==`, if every poll of a feed truly overlaps the one before by enough to trust, the list holds the whole stretch that was polled, in order, apart from the edges at its two ends.
-- Under a true equality, such as `==` or comparing by a key, each verdict of `join` lists exactly the trusted overlaps between the two batches as you gave them.
-- With `==`, if the batches were cut from one feed, and one truly continues the one before by enough to trust, `join` reports that overlap, and never puts them closer together than they were in the feed.
+- A batch that `add` sets aside changes nothing, under any test: the list, and every other batch's position and verdict, are just as if you'd left it out. For `join`, that's only tested.
+- With no look-back, nothing is set aside, and a batch's only overlaps are those with the batch before.
+- No entry goes missing, under any test, for `join` and `add` alike. If a batch's true overlap is long enough to trust and passes your test (against the list's copies, and within the look-back, if it's a longer one), or its seam is a possible gap, then each of its new reliable entries has a place of its own in the list, in order.
+- So with `==`, if every poll of a feed starts and ends no earlier than the one before, and truly overlaps it by enough to trust, the list holds the whole stretch that was polled, in order, apart from the edges at its two ends.
+- Under a true equality, such as `==` or comparing by a key, each verdict of `join` lists exactly the seam's trusted overlaps, so the list's older copies never turn one into a possible gap.
+- With `==`, if the batches were cut from one feed, and one starts and ends no earlier than its lead, and truly overlaps it by enough to trust, `join` reports that overlap, and never puts them closer together than they were in the feed.
 
 ### Where the proofs stop
-- A batch with no true overlap to trust can still match by chance. It's then joined or ambiguous, and entries can go missing. Only a higher `min_overlap` makes that less likely.
+- A batch with no true overlap to trust can still match by chance. It's then joined, stale or ambiguous, and entries can go missing. So can one whose true overlap is a longer one that the list's repeats or drifting readings hide. A higher `min_overlap` or a lower `look_back` makes that less likely.
 - An ambiguous seam may repeat entries, and so may a possible gap.
 - Other item types run the same code, but the claims aren't proved for them here. To prove them for yours, claim `is_stitching_of` on a function that calls the package, as proved.stet does.
 - Running out of memory isn't covered, and nor is how long a call takes.
 
 ## What's only tested
-- That the result agrees with a plain version, on all small cases and on generated ones, under true equalities, tolerances and one-way tests, with and without ignored edges. That covers which of two ignored items is kept where they fall on one place.
+- That the result agrees with a plain version, on all small cases and on generated ones, under true equalities, tolerances and one-way tests, with and without ignored edges and a look-back. That covers which of two ignored items is kept where they fall on one place.
 - That a feed of distinct entries comes back with no repeats if it's polled often enough, and has a possible gap just where a poll came too late.
+- That with a look-back, such a feed comes back with no repeats and no possible gap despite stale, short and empty polls, and that each has its true position.
 - That a joined seam is in its true place when polls come often enough and readings drift within a tolerance.
 - The rules above, on bytes and records.
 - That your test is never given an ignored edge.
-- That the package installs into a new project, and that the example above then runs as shown (test/install.sh).
+- That the package installs into a new project, and that the examples above then run as shown (test/install.sh).
 - How a verdict prints, the demo, and large inputs (test/large.stet).

@@ -382,3 +382,25 @@ test "looking back never gives the equality test an ignored edge" {
 
   expect stitched.seams == [:possible_gap, :joined(2), :stale(4), :joined(4)]
 }
+
+test "a poll that reaches across an ambiguous seam's repeats can be a possible gap" {
+  // The feed is [1, 2, 2, 2, 3], and the last poll has all of it.
+  stitched = stitch_each_way([[1, 2, 2, 2], [2, 2, 2], [1, 2, 2, 2, 3]], looking_back)
+  expect stitched.items == [1, 2, 2, 2, 2, 1, 2, 2, 2, 3]
+  expect stitched.seams == [:ambiguous([2, 3]), :possible_gap]
+}
+
+// This is the open question in NOTES.md.
+test "a poll that reaches across an ambiguous seam's repeats can be taken for stale by chance" {
+  // The feed is [1, 2, 2, 1, 2, 2, 1], and the last poll has its last four entries.
+  batches: List<List<Int>> = [[1, 2, 2, 1, 2, 2], [2, 2], [1, 2, 2, 1]]
+  stitched = stitch_each_way(batches, Options { ..looking_back, min_overlap: 1 })
+  expect stitched.items == [1, 2, 2, 1, 2, 2, 2]
+  expect stitched.seams == [:ambiguous([1, 2, 5]), :stale(7)]
+}
+
+test "a new entry that matches an old one by chance is taken for stale" {
+  stitched = stitch_each_way([[1, 2, 3, 4], [1, 2]], looking_back)
+  expect stitched.items == [1, 2, 3, 4]
+  expect stitched.seams == [:stale(4)]
+}

@@ -1,6 +1,6 @@
 import system { FakeStdout }
 
-test "the demo shows each kind of seam, and keeps the half-written line before the gap" {
+test "the demo shows three kinds of seam, and keeps the half-written line before the gap" {
   var stdout = FakeStdout.new()
   with Console = edit stdout { main() }
 

@@ -33,15 +33,16 @@ prints() {
   printf '%s\n' "$@" | cmp -s - "$work/log" || fail "the program printed something else:"
 }
 
-# The install step and the example are read from README.md, so that those are what's tested.
+# The install step and the examples are read from README.md, so that those are what's tested.
 install_as_in_readme() {
   name=$(sed -n 's|.*`stet add PATH/TO/THIS/FOLDER \([^`]*\)`.*|\1|p' "$package/README.md")
   passes add "$package" "$name"
 }
 
+# Writes the example with this number, or else the first.
 write_readme_example() {
-  awk '/^```$/ && inside { exit } inside; /^```stet$/ { inside = 1 }' "$package/README.md" \
-    > src/main.stet
+  awk -v n="${1:-1}" '/^```$/ && seen == n { exit } seen == n; /^```stet$/ { seen++ }' \
+    "$package/README.md" > src/main.stet
 }
 
 run_readme_example() {
@@ -57,6 +58,9 @@ new_project example_first
 write_readme_example
 install_as_in_readme
 run_readme_example
+
+write_readme_example 2
+prints "[1, 2, 3, 4, 5, 6, 7]" "[joined (overlap 2), stale (overlap 5), empty, joined (overlap 2)]"
 
 # The package's guards are proved again for each of a user's types and tests.
 new_project other_types
