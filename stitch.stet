@@ -21,8 +21,8 @@ pub data Options {
   // compared, so they don't count toward an overlap.
   ignored_head: Size = 0,
   ignored_tail: Size = 0,
-  // How many reliable items from the list's end a batch can start, if it starts before its lead or
-  // ends before the list does. Above 0, an empty batch is set aside too.
+  // How far from the list's end, in reliable items, to search for a batch that starts before its
+  // lead or ends before the list does. Above 0, an empty batch is set aside too.
   look_back: LookBack = 0,
 }
 
@@ -90,7 +90,11 @@ pub fn join<T: Owned + Copy>(
   for done, batch in batches {
     // The guarantees hold after every batch, and not just at the end.
     invariant stitched.keeps_guarantees(batches[..done], options, same)
+
+    // The lead is the latest batch that wasn't set aside.
     invariant done == 0 or identical(lead, batches[stitched.lead_at(batches[..done], done - 1)])
+
+    // It lies within the latest run, as `add_after` requires.
     invariant stitched.run_start + lead.size <= stitched.items.size
 
     spec before = stitched
@@ -143,7 +147,7 @@ fn Stitched.add_after<T: Owned + Copy>(
   claim @is_one_batch_after(old self, lead, batch, same)
   claim result == not @has_set_aside(batch)
 
-  // The claim above says this too, but `stet add` needs it in short, to prove the callers' guards.
+  // The claims above say this too, but `stet add` needs it in short, to prove the callers' guards.
   claim @run_start + (if result { batch.size } else { lead.size }) <= @items.size
 
   if not @positions.is_empty() {

@@ -154,17 +154,7 @@ proof fn new_entries_are_the_feed(
   if last > 0 {
     new_entries_are_the_feed(stitched, feed, starts, batches, true_overlaps, options, last - 1)
     i = last - 1
-    run = stitched.run_at(batches, i)
     prove stitch.is_trusted_overlap(
-      batches[i],
-      batches[last],
-      true_overlaps[i],
-      options,
-      (a, b) => a == b,
-    )
-    used_overlap_is_shortest(
-      stitched.seams[i],
-      run,
       batches[i],
       batches[last],
       true_overlaps[i],

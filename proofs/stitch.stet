@@ -149,10 +149,6 @@ proof fn tail_is_ignored<T: Exact>(
   claim is_safe_verdict(seam, replaced, lead, batch, options, same)
   claim used_overlap(seam.overlaps(), replaced, batch, options, same)
     == used_overlap(seam.overlaps(), run, batch, options, same)
-
-  prove every count: Size {
-    fits_run(run, batch, count, options, same) == fits_run(replaced, batch, count, options, same)
-  }
 }
 
 // Two lists that are ready alike give the next batch the same answer, and stay alike.
@@ -198,31 +194,7 @@ proof fn only_one_verdict_is_safe<T: Exact>(
 
   if one is not :possible_gap and other is not :possible_gap {
     ascending_lists_agree(one.overlaps(), other.overlaps())
-  } else if one is not :possible_gap {
-    gap_is_the_only_verdict(one, run, lead, batch, options, same)
-  } else if other is not :possible_gap {
-    gap_is_the_only_verdict(other, run, lead, batch, options, same)
   }
-}
-
-proof fn gap_is_the_only_verdict<T: Exact>(
-  seam: Seam,
-  run: [T],
-  lead: [T],
-  batch: [T],
-  options: Options,
-  same: pure fn(T, T) -> Bool,
-) {
-  require is_safe_verdict(:possible_gap, run, lead, batch, options, same)
-  require is_safe_verdict(seam, run, lead, batch, options, same)
-
-  claim seam is :possible_gap
-
-  prove every count in seam.overlaps() {
-    is_possible_overlap(run, lead, batch, count, options, same)
-  }
-
-  if seam is :ambiguous(several) { prove several[0] < several[1] }
 }
 
 // Ascending lists that have the same members are equal.
@@ -234,11 +206,5 @@ proof fn ascending_lists_agree(one: [Size], other: [Size]) {
 
   claim one == other
 
-  if one.size > 0 {
-    prove other.has(one[0]) and one.has(other[0])
-    prove one[0] == other[0]
-    ascending_lists_agree(one[1..], other[1..])
-  } else if other.size > 0 {
-    prove one.has(other[0])
-  }
+  if one.size > 0 { ascending_lists_agree(one[1..], other[1..]) }
 }
