@@ -91,7 +91,7 @@ Overlaps with the lead are found between the two batches as you gave them. But t
 ## Speed
 A seam costs one to three comparisons for each item, if items seldom repeat: 200,000 batches of 50 took 0.06 s. Long runs of repeats cost up to half the square of the batch size, since each overlap is tested and none is inferred. Two batches of 20,000 equal numbers took 0.1 s, and two of 200,000 took 14 s.
 
-A look-back adds about one comparison to a seam for each item that it reaches, however long the list is: 300,000 polls of 50 took 0.09 s with a look-back of 200. In long runs of repeats, it adds up to the look-back times the batch size.
+A look-back adds about one comparison to a seam for each item that it reaches, however long the list is: 300,000 polls of 50 took 0.06 s with a look-back of 200. In long runs of repeats, it adds up to the look-back times the batch size.
 
 ## What's proved
 These are proved for any options, on Ints and on Texts, with any equality test at all. They hold of what `join` returns. They also hold after every `add`, whether you began with `Stitched.new` or with `join`, as long as you pass the same test each time.

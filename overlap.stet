@@ -1,7 +1,5 @@
 // Finds the ways in which the tail of one list matches the head of another.
 
-import hint
-
 // Sets `counts` to each count, from min_count up, for which the last items of `earlier` match as
 // many first items of `later`. The shortest comes first.
 //
@@ -27,12 +25,31 @@ pub fn find_overlaps<T>(
   }
 
   counts.clear()
-  for count in min_count..min(earlier.size, later.size) + 1 {
-    if overlaps_by(earlier, later, count, same) {
-      hint.cold_path()  // Most counts don't match, and this keeps their loop tight.
-      counts.push(count)
-    }
+  var from = min_count
+  while next_overlap(earlier, later, from, same) is some(count) {
+    decreases earlier.size - from
+
+    counts.push(count)
+    from = count + 1
   }
+}
+
+// Returns the shortest overlap from `from` up. Most counts don't match, and their loop is faster
+// here than beside the code that stores one.
+fn next_overlap<T>(earlier: [T], later: [T], from: Int, same: pure fn(T, T) -> Bool) -> Size? {
+  require from >= 0
+
+  claim if result is some(count) { from <= count <= min(earlier.size, later.size) }
+  claim if result is some(count) { is_overlap(earlier, later, count, same) }
+  claim every count in from..(result else earlier.size + 1) {
+    not is_overlap(earlier, later, count, same)
+  }
+
+  for count in from..min(earlier.size, later.size) + 1 {
+    if overlaps_by(earlier, later, count, same) { return count }
+  }
+
+  none
 }
 
 // Whether the last `count` items of `earlier` match as many first items of `later`.

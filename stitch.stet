@@ -6,7 +6,6 @@ must not panic
 
 part proofs/stitch
 
-import hint
 import ./overlap { find_overlaps, matches_from_end, overlaps_by }
 
 // An overlap of no items would fit anywhere, so it's never trusted.
@@ -153,7 +152,6 @@ fn Stitched.add_after<T: Owned + Copy>(
   if not @positions.is_empty() {
     list_overlaps(edit @overlaps, lead, batch, @options, same)
     if @options.look_back > 0 {
-      hint.cold_path()  // This keeps the work of looking back from slowing those who don't.
       if batch.is_empty() {
         @seams.push(:empty)
         @positions.push(@items.size)
@@ -206,8 +204,13 @@ fn list_overlaps<T>(
 
   claim is_ascending(overlaps)
 
-  earlier = without_edges(lead, options)
   later = without_edges(batch, options)
+  if later.size < options.min_overlap {
+    overlaps.clear()
+    return
+  }
+
+  earlier = without_edges(lead, options)
   find_overlaps(edit overlaps, earlier, later, options.min_overlap, same)
 }
 
@@ -239,7 +242,6 @@ fn add_longer_overlaps<T>(
         and options.ignored_head + options.ignored_tail < batch.size
   }
 
-  hint.no_inline()
   listed = without_edges(run, options)
   later = without_edges(batch, options)
   if later.size < options.min_overlap { return }
