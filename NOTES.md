@@ -1,10 +1,7 @@
 # Notes
 
 ## Open questions
-**Should the look-back stop at an ambiguous seam, as it does at a possible gap?** Today it doesn't, as the ticket for the look-back says. But the repeats that such a seam leaves can hide a true longer overlap, and a chance match further back then drops new entries, which strains rule 5.
-- With a minimum of 1 and a look-back of 10, the feed [1, 2, 2, 1, 2, 2, 1] polled as [1, 2, 2, 1, 2, 2], [2, 2] and [1, 2, 2, 1] comes back as [1, 2, 2, 1, 2, 2, 2]. The last poll is called stale, and the last 1 is lost, though that poll covers all of its lead. With no look-back, it's a possible gap and nothing is lost.
-- The same three polls could come from a feed in which the last one really is stale, so no program can tell. This is taken as the accepted limit that new entries can be taken for stale, and rule 5 as covering a longer overlap only if it matches the list.
-- Stopping at ambiguous seams would keep those entries, but a stale poll that reaches across one would then always be a possible gap.
+None.
 
 ## Rules that must always hold
 These hold at any look-back. A seam lies between a batch and its lead, which is the latest earlier batch that wasn't set aside. At a look-back of 0, that's always the batch before.
@@ -17,7 +14,7 @@ These hold at any look-back. A seam lies between a batch and its lead, which is 
 6. The list holds nothing but what I captured.
 7. The package installs into a new project with no error, and README.md's example then runs as shown.
 8. A batch that's set aside changes nothing: the list, and every other batch's position and verdict, are just as if I'd left it out.
-9. At a look-back of 0, no batch is set aside and no longer overlap is tried, and the option costs no time.
+9. At a look-back of 0, no batch is set aside and no longer overlap is tried, and the option costs no time, apart from a slight cost on tiny batches, which I accept.
 10. A seam's time doesn't grow with the list's length.
 
 ## Rules that the owner decided
@@ -29,11 +26,11 @@ README.md gives what each one costs.
 - At a look-back of 0, an empty poll isn't skipped over. Above 0 it's set aside, unless it's the first batch.
 - A poll that has items, but fewer reliable ones than the minimum, is a possible gap at any look-back.
 - A longer overlap is one that's more than the lead's count of reliable items or the batch's, and no more than the look-back. It's judged by the list's copies, and never reaches past the list's first reliable item or across a possible gap.
+- The look-back reaches across an ambiguous seam, even one where no overlap was used. The repeats there can hide a true longer overlap, and a chance match further back then drops new entries. That's an accepted limit, so rule 5 covers a longer overlap only if it matches the list.
 - A batch is set aside if its verdict is empty, or if the overlap used is more than its count of reliable items. It adds nothing and replaces nothing, not even an ignored tail.
 
 ## Other rules
 - Unless the look-back reaches its start, a batch only continues its lead if it starts no earlier and ends no earlier. One that lies in the middle of the lead, or reaches further back, is a possible gap.
 - An empty first batch is the lead, so the next batch that has items is a possible gap.
-- The look-back does reach across an ambiguous seam, even one where no overlap was used.
 - Where reliable items overlap, the list keeps the first copy.
 - Where two ignored items fall on one place with no reliable one, the list keeps the earlier head or the later tail.
