@@ -4,7 +4,7 @@
 None.
 
 ## Rules that must always hold
-These hold at any look-back. A seam lies between a batch and its lead, which is the latest earlier batch that wasn't set aside. At a look-back of 0, that's always the batch before.
+These hold at any look-back. A seam lies between a batch and its lead, which is the latest earlier batch that wasn't set aside. At a look-back of 0, that's always the batch before. In rules 1 to 9 and the owner's decisions, the list is all that was ever listed: the items that I've taken, and then those that are left.
 
 1. Every batch, apart from its ignored edges, appears intact at its reported position.
 2. A seam with several possible overlaps is always flagged with all of them, and no overlap is reported that doesn't match or is too short to trust. Overlaps are those between the lead and the batch as I gave them, and the longer ones that the look-back finds in the list.
@@ -16,6 +16,9 @@ These hold at any look-back. A seam lies between a batch and its lead, which is 
 8. A batch that's set aside changes nothing: the list, and every other batch's position and verdict, are just as if I'd left it out.
 9. At a look-back of 0, no batch is set aside and no longer overlap is tried, and the option costs no time, apart from a slight cost on tiny batches, which I accept.
 10. A seam's time doesn't grow with the list's length.
+11. No item comes out twice, and they come out in the list's order.
+12. Taking never changes a position or verdict that I already have. Positions count from the first item ever listed, so a place in what's left is a position less the number taken.
+13. If I never take, every answer is as it was before taking was added.
 
 ## Rules that the owner decided
 README.md gives what each one costs.
@@ -30,7 +33,10 @@ README.md gives what each one costs.
 - A batch is set aside if its verdict is empty, or if the overlap used is more than its count of reliable items. It adds nothing and replaces nothing, not even an ignored tail.
 
 ## Other rules
+- Taking changes no later answer either, as rules 2 and 5 need. So the package keeps its own copy of any taken items that the next seam can reach, and frees those as later polls move on.
+- A take leaves the list's ignored tail for as long as a later batch could replace it. Otherwise the reliable item for that place would be lost, against rules 1 and 5, or the place would come out twice, against rule 11.
 - Unless the look-back reaches its start, a batch only continues its lead if it starts no earlier and ends no earlier. One that lies in the middle of the lead, or reaches further back, is a possible gap.
 - An empty first batch is the lead, so the next batch that has items is a possible gap.
+- A position is a Size, so the number taken stops at 2^56 - 2^48. That keeps rule 4.
 - Where reliable items overlap, the list keeps the first copy.
 - Where two ignored items fall on one place with no reliable one, the list keeps the earlier head or the later tail.
