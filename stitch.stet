@@ -13,6 +13,11 @@ pub type MinOverlap = Int where it >= 1
 
 pub type LookBack = Int where it >= 0
 
+pub type Count = Int where it >= 0
+
+// A position has to fit in a Size, even at the end of the longest list that there can be.
+pub const max_taken = (1 << 56) - (1 << 48)
+
 pub data Options {
   // The fewest items that have to match for an overlap to be trusted.
   min_overlap: MinOverlap,
@@ -56,21 +61,24 @@ Seam is Shown {
   }
 }
 
-// The batches so far, as one list. Item j of batch i is at `items[positions[i] + j]`, and
-// `seams[i]` lies between batch i + 1 and its lead.
+// The batches so far, as one list. Item j of batch i is at `items[positions[i] + j - taken]` until
+// it's taken, and `seams[i]` lies between batch i + 1 and its lead.
 pub type Stitched<T: Owned> {
   options: Options,
   // The next batch's lead, as it was given. It ends where `items` does, which may have older
   // copies.
   lead: List<T>,
-  // Where the latest run starts. A run is a stretch of the list that has no possible gap in it.
+  // Where the latest run starts in `items`, or 0 if its start was taken. A run is a stretch of the
+  // list that has no possible gap in it.
   run_start: Size,
   // Room to list a seam's overlaps in, so that only an ambiguous seam has to allocate any.
   overlaps: List<Size> = [],
   pub readonly items: List<T>,
+  // How many items have been taken off the front of the list in all.
+  pub readonly taken: Size = 0,
   pub readonly positions: List<Size>,
   pub readonly seams: List<Seam>,
-} where run_start + lead.size <= items.size
+} where run_start + lead.size <= items.size and taken <= max_taken
   claim @seams.size == max(@positions.size - 1, 0)
   claim if @positions.is_empty() { @items.is_empty() }
 
@@ -132,6 +140,19 @@ pub fn Stitched.add<T: Owned + Copy>(edit self, take batch: List<T>, same: pure 
   if @add_after(lead, batch, same) { @lead = batch } else { @lead = lead }
 }
 
+// Takes up to `count` of the oldest items out of the list, and returns them in order. It leaves
+// those that the next seam can reach.
+pub fn Stitched.take_oldest<T: Owned + Copy>(edit self, count: Count) -> List<T> {
+  reach = reach_into(@items[@run_start..], @lead, @options)
+  size = min(min(count, @items.size - reach), max_taken - @taken)
+
+  oldest = copy @items[..size]
+  @run_start = max(@run_start - size, 0)
+  @items.remove_range(0, size)
+  @taken += size
+  oldest
+}
+
 // Does the work of `add`, given the lead as the caller gave it. Returns whether the batch is the
 // new lead, which it is unless it's set aside.
 fn Stitched.add_after<T: Owned + Copy>(
@@ -154,14 +175,16 @@ fn Stitched.add_after<T: Owned + Copy>(
     if @options.look_back > 0 {
       if batch.is_empty() {
         @seams.push(:empty)
-        @positions.push(@items.size)
+        @positions.push(@taken + @items.size)
         return false
       }
 
       add_longer_overlaps(edit @overlaps, @items[@run_start..], lead, batch, @options, same)
       if @overlaps.first() is some(shortest) and shortest > without_edges(batch, @options).size {
         @seams.push(if @overlaps.size > 1 { :ambiguous(@overlaps) } else { :stale(shortest) })
-        @positions.push(@items.size - @options.ignored_tail - shortest - @options.ignored_head)
+        @positions.push(
+          @taken + @items.size - @options.ignored_tail - shortest - @options.ignored_head
+        )
         return false
       }
     }
@@ -171,7 +194,7 @@ fn Stitched.add_after<T: Owned + Copy>(
       covered = @options.ignored_head + used  // The list already has a place for this many.
       @seams.push(if @overlaps.size > 1 { :ambiguous(@overlaps) } else { :joined(used) })
       @items.truncate(@items.size - @options.ignored_tail)
-      @positions.push(@items.size - covered)
+      @positions.push(@taken + @items.size - covered)
       @items.extend(batch[covered..])
       return true
     }
@@ -180,7 +203,7 @@ fn Stitched.add_after<T: Owned + Copy>(
   }
 
   @run_start = @items.size
-  @positions.push(@items.size)
+  @positions.push(@taken + @items.size)
   @items.extend(batch)
   true
 }
@@ -274,6 +297,12 @@ fn overlap_to_use<T>(
   earlier = without_edges(run, options)
   later = without_edges(batch, options)
   if overlaps_by(earlier, later, shortest, same) { shortest } else { 0 }
+}
+
+// Returns how many items at the end of a run the next seam can depend on, counting the edges.
+fn reach_into<T>(run: [T], lead: [T], options: Options) -> Size {
+  edges = options.ignored_head + options.ignored_tail
+  max(lead.size, min(min(options.look_back, run.size) + edges, run.size))
 }
 
 // Returns the reliable items of a batch or a run. One that's too short for both of its edges has

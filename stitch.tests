@@ -404,3 +404,63 @@ test "a new entry that matches an old one by chance is taken for stale" {
   expect stitched.items == [1, 2, 3, 4]
   expect stitched.seams == [:stale(4)]
 }
+
+// Taking the oldest items.
+
+const plain = Options { min_overlap: 2 }
+
+test "the oldest items come out in order, and positions go on counting from the first" {
+  var stitched = stitch_each_way([[1, 2, 3, 4], [3, 4, 5, 6], [5, 6, 7, 8]], plain)
+  expect stitched.taken == 0
+  expect stitched.take_oldest(3) == [1, 2, 3]
+  expect stitched.items == [4, 5, 6, 7, 8] and stitched.taken == 3
+  expect stitched.positions == [0, 2, 4]
+  expect stitched.seams == [:joined(2), :joined(2)]
+
+  stitched.add([7, 8, 9, 10], (a, b) => a == b)
+  expect stitched.take_oldest(2) == [4, 5]
+  expect stitched.take_oldest(0).is_empty()
+  expect stitched.items == [6, 7, 8, 9, 10] and stitched.taken == 5
+  expect stitched.positions == [0, 2, 4, 6]
+  expect stitched.seams == [:joined(2), :joined(2), :joined(2)]
+}
+
+test "with no batches, there's nothing to take" {
+  var stitched = Stitched<Int>.new(plain)
+  expect stitched.take_oldest(5).is_empty() and stitched.taken == 0
+
+  stitched.add([1, 2], (a, b) => a == b)
+  expect stitched.items == [1, 2] and stitched.positions == [0]
+}
+
+test "a possible gap's position counts the items that were taken" {
+  var stitched = stitch_each_way([[1, 2, 3], [7, 8, 9]], plain)
+  expect stitched.take_oldest(3) == [1, 2, 3]
+
+  stitched.add([20, 21], (a, b) => a == b)
+  expect stitched.items == [7, 8, 9, 20, 21]
+  expect stitched.positions == [0, 3, 6]
+  expect stitched.seams == [:possible_gap, :possible_gap]
+}
+
+test "the first batch's ignored head is taken like any other item" {
+  batches: List<List<Int>> = [[90, 1, 2, 3, 91], [92, 2, 3, 4, 5, 93], [94, 4, 5, 6, 95]]
+  var stitched = stitch_each_way(batches, one_at_each_edge)
+  expect stitched.take_oldest(2) == [90, 1]
+
+  stitched.add([96, 5, 6, 7, 97], (a, b) => a == b)
+  expect stitched.items == [2, 3, 4, 5, 6, 7, 97]
+  expect stitched.positions == [0, 1, 3, 4]
+  expect stitched.seams == [:joined(2), :joined(2), :joined(2)]
+}
+
+test "an empty poll's position counts the items that were taken" {
+  batches: List<List<Int>> = [[1, 2, 3, 4], [3, 4, 5, 6], [5, 6, 7, 8]]
+  var stitched = stitch_each_way(batches, Options { ..plain, look_back: 3 })
+  expect stitched.take_oldest(2) == [1, 2]
+
+  stitched.add([], (a, b) => a == b)
+  expect stitched.items == [3, 4, 5, 6, 7, 8]
+  expect stitched.positions == [0, 2, 4, 8]
+  expect stitched.seams == [:joined(2), :joined(2), :empty]
+}
