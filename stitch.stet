@@ -71,6 +71,9 @@ pub type Stitched<T: Owned> {
   // Where the latest run starts in `items`, or 0 if its start was taken. A run is a stretch of the
   // list that has no possible gap in it.
   run_start: Size,
+  // A copy of the latest run's end, while the next seam can reach items that were taken. Seams are
+  // then judged by this, and not by `items`. Otherwise it's empty.
+  run_copy: List<T> = [],
   // Room to list a seam's overlaps in, so that only an ambiguous seam has to allocate any.
   overlaps: List<Size> = [],
   pub readonly items: List<T>,
@@ -78,7 +81,8 @@ pub type Stitched<T: Owned> {
   pub readonly taken: Size = 0,
   pub readonly positions: List<Size>,
   pub readonly seams: List<Seam>,
-} where run_start + lead.size <= items.size and taken <= max_taken
+} where taken <= max_taken and run_start <= items.size
+  claim @lead.size <= @run_size() <= @taken + @items.size
   claim @seams.size == max(@positions.size - 1, 0)
   claim if @positions.is_empty() { @items.is_empty() }
 
@@ -102,7 +106,7 @@ pub fn join<T: Owned + Copy>(
     invariant done == 0 or identical(lead, batches[stitched.lead_at(batches[..done], done - 1)])
 
     // It lies within the latest run, as `add_after` requires.
-    invariant stitched.run_start + lead.size <= stitched.items.size
+    invariant lead.size <= stitched.run_size()
 
     spec before = stitched
     is_new_lead = stitched.add_after(lead, batch, same)
@@ -138,19 +142,41 @@ pub fn Stitched.add<T: Owned + Copy>(edit self, take batch: List<T>, same: pure 
 
   lead = replace(edit @lead, [])
   if @add_after(lead, batch, same) { @lead = batch } else { @lead = lead }
+  if not @run_copy.is_empty() and @reach() <= @items.size { @run_copy.clear() }
 }
 
-// Takes up to `count` of the oldest items out of the list, and returns them in order. It leaves
-// those that the next seam can reach.
+// Takes up to `count` of the oldest items out of the list, and returns them in order. It only stops
+// short of the list's end at an ignored tail that a later batch could replace. No later position or
+// verdict depends on what was taken.
 pub fn Stitched.take_oldest<T: Owned + Copy>(edit self, count: Count) -> List<T> {
-  reach = reach_into(@items[@run_start..], @lead, @options)
-  size = min(min(count, @items.size - reach), max_taken - @taken)
+  edges = @options.ignored_head + @options.ignored_tail
+  can_be_continued = @run_size() - edges >= @options.min_overlap
+  settled = if can_be_continued { @items.size - @options.ignored_tail } else { @items.size }
+  size = min(min(count, settled), max_taken - @taken)
+
+  reach = @reach()
+  if not @run_copy.is_empty() {
+    @run_copy.remove_range(0, @run_copy.size - reach)
+  } else if reach > @items.size - size {
+    @run_copy.extend(@items.last_items(reach))
+  }
 
   oldest = copy @items[..size]
   @run_start = max(@run_start - size, 0)
   @items.remove_range(0, size)
   @taken += size
   oldest
+}
+
+// Returns how much of the latest run is at hand, in the list or in its copy.
+fn Stitched.run_size(self) -> Size {
+  if @run_copy.is_empty() { @items.size - @run_start } else { @run_copy.size }
+}
+
+// Returns how many items at the end of the latest run the next seam can depend on, with the edges.
+fn Stitched.reach(self) -> Size {
+  edges = @options.ignored_head + @options.ignored_tail
+  max(@lead.size, min(min(@options.look_back, @run_size()) + edges, @run_size()))
 }
 
 // Does the work of `add`, given the lead as the caller gave it. Returns whether the batch is the
@@ -162,15 +188,16 @@ fn Stitched.add_after<T: Owned + Copy>(
   same: pure fn(T, T) -> Bool,
 ) -> Bool {
   require @lead.is_empty()
-  require @run_start + lead.size <= @items.size
+  require lead.size <= @run_size()
 
   claim @is_one_batch_after(old self, lead, batch, same)
   claim result == not @has_set_aside(batch)
 
   // The claims above say this too, but `stet add` needs it in short, to prove the callers' guards.
-  claim @run_start + (if result { batch.size } else { lead.size }) <= @items.size
+  claim (if result { batch.size } else { lead.size }) <= @run_size()
 
   if not @positions.is_empty() {
+    run = if @run_copy.is_empty() { @items[@run_start..] } else { @run_copy[..] }
     list_overlaps(edit @overlaps, lead, batch, @options, same)
     if @options.look_back > 0 {
       if batch.is_empty() {
@@ -179,7 +206,7 @@ fn Stitched.add_after<T: Owned + Copy>(
         return false
       }
 
-      add_longer_overlaps(edit @overlaps, @items[@run_start..], lead, batch, @options, same)
+      add_longer_overlaps(edit @overlaps, run, lead, batch, @options, same)
       if @overlaps.first() is some(shortest) and shortest > without_edges(batch, @options).size {
         @seams.push(if @overlaps.size > 1 { :ambiguous(@overlaps) } else { :stale(shortest) })
         @positions.push(
@@ -189,17 +216,23 @@ fn Stitched.add_after<T: Owned + Copy>(
       }
     }
 
-    used = overlap_to_use(@overlaps, @items[@run_start..], batch, @options, same)
+    used = overlap_to_use(@overlaps, run, batch, @options, same)
     if used > 0 or @overlaps.size > 1 {
       covered = @options.ignored_head + used  // The list already has a place for this many.
       @seams.push(if @overlaps.size > 1 { :ambiguous(@overlaps) } else { :joined(used) })
       @items.truncate(@items.size - @options.ignored_tail)
       @positions.push(@taken + @items.size - covered)
       @items.extend(batch[covered..])
+      if not @run_copy.is_empty() {
+        @run_copy.truncate(@run_copy.size - @options.ignored_tail)
+        @run_copy.extend(batch[covered..])
+      }
+
       return true
     }
 
     @seams.push(:possible_gap)
+    @run_copy.clear()
   }
 
   @run_start = @items.size
@@ -297,12 +330,6 @@ fn overlap_to_use<T>(
   earlier = without_edges(run, options)
   later = without_edges(batch, options)
   if overlaps_by(earlier, later, shortest, same) { shortest } else { 0 }
-}
-
-// Returns how many items at the end of a run the next seam can depend on, counting the edges.
-fn reach_into<T>(run: [T], lead: [T], options: Options) -> Size {
-  edges = options.ignored_head + options.ignored_tail
-  max(lead.size, min(min(options.look_back, run.size) + edges, run.size))
 }
 
 // Returns the reliable items of a batch or a run. One that's too short for both of its edges has

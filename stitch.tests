@@ -464,3 +464,80 @@ test "an empty poll's position counts the items that were taken" {
   expect stitched.positions == [0, 2, 4, 8]
   expect stitched.seams == [:joined(2), :joined(2), :empty]
 }
+
+test "the whole list can be taken, and the next batch still continues it" {
+  var stitched = stitch_each_way([[1, 2, 3, 4], [3, 4, 5, 6]], plain)
+  expect stitched.take_oldest(each(6, 7, Int.max_value())) == [1, 2, 3, 4, 5, 6]
+  expect stitched.items.is_empty() and stitched.take_oldest(1).is_empty()
+
+  stitched.add([4, 5, 6, 7], (a, b) => a == b)
+  expect stitched.items == [7] and stitched.taken == 6
+  expect stitched.positions == [0, 2, 3]
+  expect stitched.seams == [:joined(2), :joined(3)]
+}
+
+test "an ignored tail stays while a later batch could replace it" {
+  var stitched = stitch_each_way([[90, 1, 2, 3, 91]], one_at_each_edge)
+  expect stitched.take_oldest(9) == [90, 1, 2, 3] and stitched.items == [91]
+
+  stitched.add([92, 2, 3, 4, 93], (a, b) => a == b)
+  expect stitched.take_oldest(9) == [4] and stitched.items == [93]
+
+  // A possible gap settles the tail before it.
+  stitched.add([94, 7, 8, 95], (a, b) => a == b)
+  expect stitched.take_oldest(9) == [93, 94, 7, 8] and stitched.items == [95]
+}
+
+test "a batch that's too short to be continued is taken with its ignored tail" {
+  short: List<Int> = copy [90, 1, 91][..each(0..=3)]
+  var stitched = stitch_each_way([short], one_at_each_edge)
+  expect stitched.take_oldest(9) == short
+}
+
+test "the look-back still reaches items that were taken" {
+  options = Options { ..looking_back, look_back: each(7, Int.max_value()) }
+  var stitched = stitch_each_way([[1, 2, 3, 4], [3, 4, 5, 6], [5, 6, 7]], options)
+  expect stitched.take_oldest(9) == [1, 2, 3, 4, 5, 6, 7]
+
+  stitched.add([1, 2, 3], (a, b) => a == b)
+  stitched.add([2, 3, 4, 5, 6, 7, 8], (a, b) => a == b)
+  expect stitched.items == [8]
+  expect stitched.positions == [0, 2, 4, 0, 1]
+  expect stitched.seams == [:joined(2), :joined(2), :stale(7), :joined(6)]
+}
+
+test "taking doesn't hide one of a seam's overlaps" {
+  var stitched = stitch_each_way([[1, 2, 3, 1, 2], [3, 1, 2]], looking_back)
+  _ = stitched.take_oldest(each(0..=5))
+  stitched.add([1, 2, 3], (a, b) => a == b)
+  expect stitched.seams == [:joined(3), :ambiguous([2, 5])]
+}
+
+test "drifting readings are judged by the list's copies even after those were taken" {
+  var stitched = stitch_each_way([[10], [11]], Options { min_overlap: 1 }, tolerance: 1)
+  expect stitched.take_oldest(1) == [10]
+
+  stitched.add([12], is_near)
+  expect stitched.items == [12]
+  expect stitched.seams == [:joined(1), :possible_gap]
+}
+
+test "copies of taken items are only kept while a seam can reach them" {
+  look_back = each(0, 10)
+  var stitched = Stitched<Int>.new(Options { ..plain, look_back })
+  for start in 0..100 {
+    stitched.add([start, start + 1, start + 2], (a, b) => a == b)
+    if start < 50 { _ = stitched.take_oldest(9) }
+    expect stitched.run_copy.size <= max(look_back, 3) * if start < 50 { 1 } else { 2 }
+  }
+
+  expect stitched.run_copy.is_empty()
+}
+
+test "taking stops before a position could outgrow its type" {
+  var stitched = Stitched { ..stitch_each_way([[1, 2, 3]], plain), taken: max_taken - 1 }
+  expect stitched.take_oldest(3) == [1]
+
+  stitched.add([7, 8], (a, b) => a == b)
+  expect stitched.positions.last() == max_taken + 2
+}
