@@ -161,17 +161,20 @@ fn plain_join(batches: [List<Item>], options: Options, matching: Matching) -> An
   Answer { items: paint(kept, kept_at, options), positions, seams }
 }
 
-// Joining and adding both have to give the plain version's answer, and a batch that's set aside
-// has to change nothing.
-fn expect_agreement(letters: [List<Int>], options: Options, matching: Matching = equal) {
-  batches = List.filled_by(letters.size, batch => {
+fn tagged(letters: [List<Int>]) -> List<List<Item>> {
+  List.filled_by(letters.size, batch => {
     List.filled_by(letters[batch].size, index => Item {
       letter: letters[batch][index],
       batch,
       index,
     })
   })
+}
 
+// Joining and adding both have to give the plain version's answer, and a batch that's set aside
+// has to change nothing.
+fn expect_agreement(letters: [List<Int>], options: Options, matching: Matching = equal) {
+  batches = tagged(letters)
   stitched = stitch.join(batches, options, (a, b) => matches(matching, a, b))
   expected = plain_join(batches, options, matching)
   expect stitched.seams == expected.seams
@@ -294,5 +297,93 @@ test "many batches agree with the plain version under any test of three letters"
   for matching in [within_one, at_most, rng.below(512), rng.below(512) | equal] {
     expect_agreement(batches, options, matching)
     expect_agreement(batches, Options { ..options, look_back: 1 + rng.below(30) }, matching)
+  }
+}
+
+// Returns how many of the list's items no later batch can replace.
+fn settled_count(batches: [List<Item>], answer: Answer, options: Options) -> Int {
+  var can_be_continued = false
+  for i, batch in batches {
+    if i == 0 or not is_set_aside(answer.seams[i - 1], batch, options) {
+      can_be_continued = reliable_count(batch, options) >= options.min_overlap
+    }
+  }
+
+  answer.items.size - if can_be_continued { options.ignored_tail } else { 0 }
+}
+
+// Joins the first few batches and adds the rest. Once it has i batches, it takes each of counts[i].
+// The plain version never takes, so its list has to be what came out and then what's left.
+fn expect_agreement_while_taking(
+  letters: [List<Int>],
+  joined: Int,
+  counts: [List<Int>],
+  options: Options,
+  matching: Matching,
+) {
+  batches = tagged(letters)
+  var stitched = stitch.join(batches[..joined], options, (a, b) => matches(matching, a, b))
+  var stored = List<Item>()
+  for done in joined..=batches.size {
+    if done > joined {
+      stitched.add(batches[done - 1], (a, b) => matches(matching, a, b))
+    }
+
+    expected = plain_join(batches[..done], options, matching)
+    for count in counts[done] {
+      oldest = stitched.take_oldest(count)
+      settled = settled_count(batches[..done], expected, options)
+      expect oldest.size == min(count, settled - stored.size)
+      stored.extend(oldest)
+    }
+
+    expect stitched.taken == stored.size
+    expect stored + stitched.items == expected.items
+    expect stitched.seams == expected.seams
+    expect stitched.positions.map(position => Int(position)) == expected.positions
+  }
+}
+
+test "taking changes no answer for any three very short batches" {
+  options = Options {
+    min_overlap: 1,
+    ignored_head: each(0, 1),
+    ignored_tail: each(0, 1),
+    look_back: each(0, 2, 9),
+  }
+
+  counts = List.filled(4, List.filled(1, each(1, 9)))
+  words = all_words(2, 3)
+  for first in words {
+    for second in words {
+      for third in words {
+        expect_agreement_while_taking([first, second, third], 1, counts, options, equal)
+      }
+    }
+  }
+}
+
+test "taking any counts at any times changes no answer, under any test" (seed: Int) {
+  var rng = random.new(seed)
+  for matching in [equal, within_one, at_most, rng.below(512), rng.below(512) | equal] {
+    for look_back in [0, 1 + rng.below(20), Int.max_value()] {
+      options = Options {
+        min_overlap: 1 + rng.below(3),
+        ignored_head: rng.below(3),
+        ignored_tail: rng.below(3),
+        look_back,
+      }
+
+      // The polls are cut from one feed, so that runs grow long, and some are stale or short.
+      feed = List.filled_by(60, _ => rng.below(3))
+      batches = List.filled_by(12, i => {
+        start = max(3 * i - rng.below(8), 0)
+        copy feed[start..start + rng.below(16)]
+      })
+
+      most = 1 + rng.below(30)
+      counts = List.filled_by(13, _ => List.filled_by(rng.below(3), _ => rng.below(most + 1)))
+      expect_agreement_while_taking(batches, rng.below(5), counts, options, matching)
+    }
   }
 }
