@@ -82,6 +82,59 @@ fn look_back_over_repeats(name: Str, size: Size, window: Size) {
   check(stitched.seams == [:ambiguous(List.filled_by(size, i => Size(i + 1)))], name, started)
 }
 
+// Polls windows of fifty numbers, five new in each, and takes five after each poll but the first.
+fn take_behind_polls(name: Str) {
+  started = Clock.monotonic()
+  var stitched = Stitched<Int>.new(Options { min_overlap: 2 }), next = 0
+  for poll in 0..1_000_000 {
+    stitched.add(List.filled_by(50, i => 5 * poll + i), (a, b) => a == b)
+    if poll > 0 { store(stitched.take_oldest(5), edit next) }
+  }
+
+  check(
+    next == 4_999_995
+      and stitched.taken == next
+      and stitched.items == List.filled_by(50, i => 4_999_995 + i)
+      and stitched.positions.last() == 4_999_995
+      and stitched.seams.all(seam => seam == :joined(45)),
+    name,
+    started,
+  )
+}
+
+// Takes all that it can after each poll. Every other one is stale, and matches only taken items.
+fn take_everything(name: Str, count: Size) {
+  options = Options { min_overlap: 3, ignored_head: 1, ignored_tail: 1, look_back: 200 }
+
+  started = Clock.monotonic()
+  var stitched = Stitched<Int>.new(options), next = 0
+  for poll in 0..count {
+    start = 5 * if poll % 2 == 0 { poll } else { max(poll - 20, 0) }
+    stitched.add(List.filled_by(50, i => start + i), (a, b) => a == b)
+    store(stitched.take_oldest(Int.max_value()), edit next)
+  }
+
+  check(stitched.items == [next] and next == 5 * (count - 2) + 49, name, started)
+}
+
+// Once part of a long lead has been taken, a seam mustn't copy it or what's left of the list.
+fn set_aside_after_taking(name: Str, size: Size, count: Size) {
+  started = Clock.monotonic()
+  var stitched = Stitched<Int>.new(Options { min_overlap: 2, look_back: 10 }), next = 0
+  stitched.add(List.filled_by(size, i => i), (a, b) => a == b)
+  store(stitched.take_oldest(size / 2), edit next)
+  for _ in 0..count { stitched.add([size - 5, size - 4], (a, b) => a == b) }
+  check(next == size / 2 and stitched.seams.all(seam => seam == :stale(5)), name, started)
+}
+
+// Stands in for a caller's store, which has to get each number from 0 in turn.
+fn store(numbers: [Int], edit next: Int) {
+  for number in numbers {
+    if number != next { panic("{number} came out in place of {next}") }
+    next += 1
+  }
+}
+
 fn main() {
   stitch_windows("200,000 batches of 50", 200_000, 50, 20)
   stitch_windows("5 batches of 2,000,000", 5, 2_000_000, 500_000)
@@ -90,4 +143,7 @@ fn main() {
   look_back_over_windows("300,000 polls of 50, a third each stale and empty", 100_000, 50, 20)
   set_aside_after_long_lead("200,000 stale polls after a batch of 2,000,000", 2_000_000, 200_000)
   look_back_over_repeats("200 equal items, looking back over 1,000,000", 1_000_000, 200)
+  take_behind_polls("1,000,000 polls of 50, taking 5 after each")
+  take_everything("500,000 polls of 50, half of them stale, taking all after each", 500_000)
+  set_aside_after_taking("200,000 stale polls after taking half of 2,000,000", 2_000_000, 200_000)
 }
