@@ -81,8 +81,17 @@ pub type Stitched<T: Owned> {
   pub readonly taken: Size = 0,
   pub readonly positions: List<Size>,
   pub readonly seams: List<Seam>,
-} where taken <= max_taken and run_start <= items.size
-  claim @lead.size <= @run_size() <= @taken + @items.size
+}
+  where taken <= max_taken
+    and if run_copy.is_empty() {
+      run_start + lead.size <= items.size
+    } else {
+      // The copy holds the lead and fits in all that was listed, and a tail that can still be
+      // replaced hasn't been taken.
+      run_start == 0
+        and lead.size <= run_copy.size <= taken + items.size
+        and (options.ignored_tail <= items.size or not can_be_continued(run_copy.size, options))
+    }
   claim @seams.size == max(@positions.size - 1, 0)
   claim if @positions.is_empty() { @items.is_empty() }
 
@@ -149,10 +158,8 @@ pub fn Stitched.add<T: Owned + Copy>(edit self, take batch: List<T>, same: pure 
 // short of the list's end at an ignored tail that a later batch could replace. No later position or
 // verdict depends on what was taken.
 pub fn Stitched.take_oldest<T: Owned + Copy>(edit self, count: Count) -> List<T> {
-  edges = @options.ignored_head + @options.ignored_tail
-  can_be_continued = @run_size() - edges >= @options.min_overlap
-  settled = if can_be_continued { @items.size - @options.ignored_tail } else { @items.size }
-  size = min(min(count, settled), max_taken - @taken)
+  unsettled = if can_be_continued(@run_size(), @options) { @options.ignored_tail } else { 0 }
+  size = min(min(count, @items.size - unsettled), max_taken - @taken)
 
   reach = @reach()
   if not @run_copy.is_empty() {
@@ -170,6 +177,9 @@ pub fn Stitched.take_oldest<T: Owned + Copy>(edit self, count: Count) -> List<T>
 
 // Returns how much of the latest run is at hand, in the list or in its copy.
 fn Stitched.run_size(self) -> Size {
+  // The guards need this in short.
+  claim result == if @run_copy.is_empty() { @items.size - @run_start } else { @run_copy.size }
+
   if @run_copy.is_empty() { @items.size - @run_start } else { @run_copy.size }
 }
 
@@ -180,8 +190,9 @@ fn Stitched.reach(self) -> Size {
 }
 
 // Does the work of `add`, given the lead as the caller gave it. Returns whether the batch is the
-// new lead, which it is unless it's set aside.
-fn Stitched.add_after<T: Owned + Copy>(
+// new lead, which it is unless it's set aside. It's inlined because the call slows down small
+// batches.
+inline fn Stitched.add_after<T: Owned + Copy>(
   edit self,
   lead: [T],
   batch: [T],
@@ -197,8 +208,8 @@ fn Stitched.add_after<T: Owned + Copy>(
   claim (if result { batch.size } else { lead.size }) <= @run_size()
 
   if not @positions.is_empty() {
-    run = if @run_copy.is_empty() { @items[@run_start..] } else { @run_copy[..] }
     list_overlaps(edit @overlaps, lead, batch, @options, same)
+    run = if @run_copy.is_empty() { @items[@run_start..] } else { @run_copy[..] }
     if @options.look_back > 0 {
       if batch.is_empty() {
         @seams.push(:empty)
@@ -232,10 +243,10 @@ fn Stitched.add_after<T: Owned + Copy>(
     }
 
     @seams.push(:possible_gap)
-    @run_copy.clear()
   }
 
   @run_start = @items.size
+  @run_copy.clear()
   @positions.push(@taken + @items.size)
   @items.extend(batch)
   true
@@ -327,9 +338,16 @@ fn overlap_to_use<T>(
   claim result == used_overlap(overlaps, run, batch, options, same)
 
   shortest = overlaps.first() else return 0
-  earlier = without_edges(run, options)
-  later = without_edges(batch, options)
+
+  // The overlap lies between the edges, so only those that face each other have to be cut off.
+  earlier = run[..run.size - options.ignored_tail]
+  later = batch[options.ignored_head..]
   if overlaps_by(earlier, later, shortest, same) { shortest } else { 0 }
+}
+
+// Whether a run of this size has enough reliable items for a batch to overlap it.
+fn can_be_continued(run_size: Size, options: Options) -> Bool {
+  run_size - options.ignored_head - options.ignored_tail >= options.min_overlap
 }
 
 // Returns the reliable items of a batch or a run. One that's too short for both of its edges has
