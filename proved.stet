@@ -1,7 +1,7 @@
 // This file is only here for its proofs, and the package's users can't import it.
 part proofs/entries, proofs/set_aside
 
-import ./stitch { Options, Seam, Stitched }
+import ./stitch { Count, Options, Seam, Stitched }
 
 // A generic function is proved for the tests that it's given. This one can be any relation at all,
 // so nothing that's proved relies on it being reflexive, symmetric or transitive.
@@ -214,6 +214,71 @@ pub fn poll_with_and_without(
   (all, rest)
 }
 
+// Joins some batches, and then follows these steps. Returns all that came out, in the order that it
+// came, and what's left. It also returns what the same batches give to a caller who never takes.
+fn poll_and_take<T: Owned + Copy>(
+  first: [List<T>],
+  steps: [Step<T>],
+  options: Options,
+  same: pure fn(T, T) -> Bool,
+) -> (List<T>, Stitched<T>, Stitched<T>) {
+  claim terminates
+  claim hides_nothing(result.0, result.1, result.2)
+
+  var whole = stitch.join(first, options, same)
+  var rest = whole, stored = List<T>()
+  for step in steps {
+    invariant rest.is_rest_of(whole)
+    invariant identical(stored[..], whole.items[..rest.taken])
+
+    match step {
+      :add(batch) => {
+        spec rest_before = rest
+        spec whole_before = whole
+        rest.add(batch, same)
+        whole.add(batch, same)
+        proof stitch.taking_changes_no_answer(rest_before, rest, whole_before, whole, batch, same)
+      }
+      :take_oldest(count) => stored.append(rest.take_oldest(count))
+    }
+  }
+
+  (stored, rest, whole)
+}
+
+pub type Step<T: Owned> = add(List<T>) | take_oldest(Count)
+
+// Whether a caller who took `stored` has each item just once and in order, and the same positions
+// and verdicts as one who never took.
+pub spec fn hides_nothing<T: Owned>(stored: [T], rest: Stitched<T>, whole: Stitched<T>) -> Bool {
+  identical(stored + rest.items, whole.items)
+    and rest.taken == stored.size
+    and rest.positions == whole.positions
+    and rest.seams == whole.seams
+}
+
+pub fn take_by_any_test(
+  first: [List<Int>],
+  steps: [Step<Int>],
+  options: Options,
+  matching: Set<(Int, Int)>,
+) -> (List<Int>, Stitched<Int>, Stitched<Int>) {
+  claim hides_nothing(result.0, result.1, result.2)
+
+  poll_and_take(first, steps, options, (a, b) => matching.has((a, b)))
+}
+
+pub fn take_texts_by_any_test(
+  first: [List<Text>],
+  steps: [Step<Text>],
+  options: Options,
+  matching: Set<(Text, Text)>,
+) -> (List<Text>, Stitched<Text>, Stitched<Text>) {
+  claim hides_nothing(result.0, result.1, result.2)
+
+  poll_and_take(first, steps, options, (a, b) => matching.has((a, b)))
+}
+
 // One harm that must never happen is that a guess passes for a certainty. Whatever the test, and
 // whatever came earlier, a seam is only called joined or stale if the batch fits in just that way.
 pub proof fn no_guess_is_silent(
@@ -247,6 +312,11 @@ pub proof fn no_guess_is_silent(
   claim stitched.seams[i] is :possible_gap
     or (stitched.seams[i] is :empty and batches[i + 1].is_empty() and options.look_back > 0)
     or any count: Size { fits(stitched, batches, i, count, options, matching) }
+
+  // Naming the overlap that fits saves the prover a long search.
+  prove if stitched.seams[i].overlaps().first() is some(shortest) {
+    fits(stitched, batches, i, shortest, options, matching)
+  }
 }
 
 // Whether batch i + 1 has this overlap to trust, with its lead just as the caller gave it or, for

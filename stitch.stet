@@ -158,6 +158,19 @@ pub fn Stitched.add<T: Owned + Copy>(edit self, take batch: List<T>, same: pure 
 // short of the list's end at an ignored tail that a later batch could replace. No later position or
 // verdict depends on what was taken.
 pub fn Stitched.take_oldest<T: Owned + Copy>(edit self, count: Count) -> List<T> {
+  claim terminates
+  claim identical(result + @items, old @items) and @taken == old @taken + result.size
+  claim @positions == old @positions and @seams == old @seams and @options == old @options
+
+  // It takes all that it was asked for, unless no more than an ignored tail is left.
+  claim result.size <= count
+  claim result.size == count or @items.size <= @options.ignored_tail or @taken == max_taken
+
+  // It keeps all that later batches are judged by.
+  claim every whole: Stitched<T> {
+    if (old self).is_rest_of(whole) { @is_rest_of(whole) }
+  }
+
   unsettled = if can_be_continued(@run_size(), @options) { @options.ignored_tail } else { 0 }
   size = min(min(count, @items.size - unsettled), max_taken - @taken)
 
@@ -383,6 +396,7 @@ pub spec fn Stitched.keeps_guarantees(
   opaque
 
   @options == options
+    and @is_whole()
     and @positions.size == batches.size
     and (every i, batch in batches { is_intact_at(@items, @positions[i], batch, options, same) })
     and @knows_its_runs(batches)
@@ -391,6 +405,14 @@ pub spec fn Stitched.keeps_guarantees(
     and @keeps_first_copies(batches)
     and @keeps_unjoined_edges(batches)
     and @holds_only_captured_items(batches)
+}
+
+// Whether nothing has been taken.
+pub spec fn Stitched.is_whole(self) -> Bool { @taken == 0 and @run_copy.is_empty() }
+
+// As much of the latest run as is at hand, with its edges.
+pub spec fn Stitched.run(self) -> [T] {
+  if @run_copy.is_empty() { @items[@run_start..] } else { @run_copy[..] }
 }
 
 // The overlaps that a verdict reports.
@@ -578,11 +600,12 @@ pub spec fn Stitched.is_one_batch_after(
   same: pure fn(T, T) -> Bool,
 ) -> Bool {
   @options == before.options
+    and @taken == before.taken
     and @positions.size == before.positions.size + 1
     and before.positions.is_prefix_of(@positions)
     and before.seams.is_prefix_of(@seams)
     and (if @seams.last() is some(seam) {
-      is_safe_verdict(seam, before.items[before.run_start..], lead, batch, @options, same)
+      is_safe_verdict(seam, before.run(), lead, batch, @options, same)
     })
     and @follows_its_verdict(before, batch, same)
 }
@@ -598,9 +621,11 @@ pub spec fn Stitched.is_added_to(
     and identical(@lead[..], if @has_set_aside(batch) { before.lead[..] } else { batch })
 }
 
-// Whether the two agree in all that the next batch is judged by.
+// Whether nothing was taken from either, and they agree in all that the next batch is judged by.
 pub spec fn Stitched.is_ready_like(self, other: Stitched<T>) -> Bool {
   @options == other.options
+    and @is_whole()
+    and other.is_whole()
     and @positions.is_empty() == other.positions.is_empty()
     and identical(@items, other.items)
     and identical(@lead, other.lead)
@@ -615,24 +640,65 @@ pub spec fn Stitched.follows_its_verdict(
   same: pure fn(T, T) -> Bool,
 ) -> Bool {
   position = @positions.last() else return false
+  place = position - @taken
   if @seams.last() is some(seam) and seam is not :possible_gap {
-    used = used_overlap(seam.overlaps(), before.items[before.run_start..], batch, @options, same)
+    used = used_overlap(seam.overlaps(), before.run(), batch, @options, same)
     kept = before.items.size - @options.ignored_tail
     covered = @options.ignored_head + used
     @run_start == before.run_start
-      and position == (if seam is :empty { before.items.size } else { kept - covered })
+      and place == (if seam is :empty { before.items.size } else { kept - covered })
       and if @has_set_aside(batch) {
-        identical(@items, before.items)
+        identical(@items, before.items) and @has_run(before.run(), before)
       } else {
         kept >= 0
           and covered <= batch.size
           and identical(@items, before.items[..kept] + batch[covered..])
+          and before.run().size >= @options.ignored_tail
+          and @has_run(
+            before.run()[..before.run().size - @options.ignored_tail] + batch[covered..],
+            before,
+          )
       }
   } else {
     @run_start == before.items.size
-      and position == before.items.size
+      and @run_copy.is_empty()
+      and place == before.items.size
       and identical(@items, before.items + batch)
   }
+}
+
+// Whether any copy that `before` had is now this run, or was dropped as the list has enough of it.
+pub spec fn Stitched.has_run(self, run: [T], before: Stitched<T>) -> Bool {
+  if before.run_copy.is_empty() {
+    @run_copy.is_empty()
+  } else {
+    identical(@run_copy[..], run)
+      or (@run_copy.is_empty() and @items.size >= min(run.size, furthest_back(@options)))
+  }
+}
+
+// The most items at a run's end that a longer overlap can involve, counting the edges.
+pub spec fn furthest_back(options: Options) -> Int {
+  options.ignored_head + options.look_back + options.ignored_tail
+}
+
+// Whether `end` is the end of a run, and has all of it that the look-back reaches.
+pub spec fn is_enough_of<T: Exact>(end: [T], run: [T], options: Options) -> Bool {
+  min(run.size, furthest_back(options)) <= end.size <= run.size
+    and identical(end, run[run.size - end.size..])
+}
+
+// Whether this is `whole` less its oldest items, with all that's needed to give the same answers.
+pub spec fn Stitched.is_rest_of(self, whole: Stitched<T>) -> Bool {
+  whole.is_whole()
+    and @options == whole.options
+    and @positions == whole.positions
+    and @seams == whole.seams
+    and @taken + @items.size == whole.items.size
+    and identical(@items[..], whole.items[@taken..])
+    and identical(@lead, whole.lead)
+    and is_enough_of(@run(), whole.run(), @options)
+    and @items.size - @run_start <= whole.run().size
 }
 
 // Whether the list has room for a batch at this position, and holds each of its reliable items

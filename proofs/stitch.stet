@@ -170,12 +170,60 @@ internal proof fn adding_has_one_answer<T: Owned>(
   only_one_verdict_is_safe(
     one.seams[one.seams.size - 1],
     other.seams[other.seams.size - 1],
-    one_before.items[one_before.run_start..],
+    one_before.run(),
     one_before.lead,
     batch,
     one.options,
     same,
   )
+}
+
+// A batch gets the same answer whether or not items were taken before it came.
+internal proof fn taking_changes_no_answer<T: Owned>(
+  rest_before: Stitched<T>,
+  rest: Stitched<T>,
+  whole_before: Stitched<T>,
+  whole: Stitched<T>,
+  batch: [T],
+  same: pure fn(T, T) -> Bool,
+) {
+  require rest_before.is_rest_of(whole_before)
+  require rest.is_added_to(rest_before, batch, same), whole.is_added_to(whole_before, batch, same)
+
+  claim rest.is_rest_of(whole)
+
+  if rest.seams.last() is some(seam) and whole.seams.last() is some(other) {
+    run = whole_before.run()
+    lead = whole_before.lead
+    end_of_run_is_enough(seam, rest_before.run(), run, lead, batch, whole.options, same)
+    only_one_verdict_is_safe(seam, other, run, lead, batch, whole.options, same)
+    verdict_is_in_bounds(seam, rest_before.run(), lead, batch, whole.options, same)
+  }
+}
+
+// A verdict that's right by the end of a run is right by all of it.
+proof fn end_of_run_is_enough<T: Exact>(
+  seam: Seam,
+  end: [T],
+  run: [T],
+  lead: [T],
+  batch: [T],
+  options: Options,
+  same: pure fn(T, T) -> Bool,
+) {
+  require is_safe_verdict(seam, end, lead, batch, options, same)
+  require is_enough_of(end, run, options), lead.size <= end.size
+
+  claim is_safe_verdict(seam, run, lead, batch, options, same)
+  claim used_overlap(seam.overlaps(), run, batch, options, same)
+    == used_overlap(seam.overlaps(), end, batch, options, same)
+
+  prove every count: Size {
+    if count <= options.look_back
+        or options.ignored_head + count + options.ignored_tail <= lead.size {
+      fits_run(run, batch, count, options, same) == fits_run(end, batch, count, options, same)
+    }
+  }
 }
 
 proof fn only_one_verdict_is_safe<T: Exact>(
