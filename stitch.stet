@@ -151,7 +151,7 @@ pub fn Stitched.add<T: Owned + Copy>(edit self, take batch: List<T>, same: pure 
 
   lead = replace(edit @lead, [])
   if @add_after(lead, batch, same) { @lead = batch } else { @lead = lead }
-  if not @run_copy.is_empty() and @reach() <= @items.size { @run_copy.clear() }
+  if not @run_copy.is_empty() and @reach() <= @items.size { @run_copy = [] }
 }
 
 // Takes up to `count` of the oldest items out of the list, and returns them in order. It only stops
@@ -176,16 +176,27 @@ pub fn Stitched.take_oldest<T: Owned + Copy>(edit self, count: Count) -> List<T>
 
   reach = @reach()
   if not @run_copy.is_empty() {
-    @run_copy.remove_range(0, @run_copy.size - reach)
+    remove_first(edit @run_copy, @run_copy.size - reach)
   } else if reach > @items.size - size {
     @run_copy.extend(@items.last_items(reach))
   }
 
   oldest = copy @items[..size]
   @run_start = max(@run_start - size, 0)
-  @items.remove_range(0, size)
+  remove_first(edit @items, size)
   @taken += size
   oldest
+}
+
+// Removes a list's first items. Later ones use their room again, but if they were most of the list,
+// as a backlog is, that may never happen, so it's freed.
+fn remove_first<T>(edit list: List<T>, count: Size) {
+  require count <= list.size
+
+  claim list.size == old list.size - count
+
+  list.remove_range(0, count)
+  if count > list.size { list.shrink_to_fit() }
 }
 
 // Returns how much of the latest run is at hand, in the list or in its copy.
@@ -259,7 +270,7 @@ inline fn Stitched.add_after<T: Owned + Copy>(
   }
 
   @run_start = @items.size
-  @run_copy.clear()
+  @run_copy = []
   @positions.push(@taken + @items.size)
   @items.extend(batch)
   true
