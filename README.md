@@ -30,6 +30,7 @@ Each batch has to run in the same direction as the batches do, so if a service l
 | `stitch.join(batches, options, same)` | Stitches the batches, and returns a `Stitched`. |
 | `stitch.Stitched<T>.new(options)` | Starts with no batches. |
 | `stitched.add(batch, same)` | Adds one batch as it arrives, with the result that `join` would give. It keeps the batch for as long as that's the lead. |
+| `stitched.take_oldest(count)` | Takes up to `count` of the oldest items out of the list, and returns them in order. See Taking items out, below. |
 
 `same(earlier, later)` is your equality test. It may look at only some fields, or allow a tolerance.
 
@@ -39,7 +40,7 @@ Each batch has to run in the same direction as the batches do, so if a service l
 | `ignored_head`, `ignored_tail` | How many items at the start and the end of each batch are unreliable, such as a half-written last line. They're never compared and don't count toward an overlap. Both are 0 unless you set them. |
 | `look_back` | How many reliable items from the list's end to search for a poll's start, so that stale, short and empty polls do no harm. It's 0 unless you set it. See Looking back, below. |
 
-A `Stitched` has `items`, `positions` and `seams`. Item `j` of batch `i` is at `items[positions[i] + j]`, counting its ignored head, and `seams[i]` is the verdict on batch `i + 1`. Each batch is judged against its *lead*, which is the latest earlier batch that wasn't set aside. With no look-back, that's the batch before. An overlap of k puts a batch's first reliable item on the k-th reliable item from the list's end.
+A `Stitched` has `items`, `positions`, `seams` and `taken`, which is how many items you've taken out in all. Until you take it, item `j` of batch `i` is at `items[positions[i] + j - taken]`, counting its ignored head, and `seams[i]` is the verdict on batch `i + 1`. Each batch is judged against its *lead*, which is the latest earlier batch that wasn't set aside. With no look-back, that's the batch before. An overlap of k puts a batch's first reliable item on the k-th reliable item from the list's end.
 
 | Verdict | Meaning |
 |-|-|
@@ -47,7 +48,7 @@ A `Stitched` has `items`, `positions` and `seams`. Item `j` of batch `i` is at `
 | `:ambiguous(overlaps)` | There are several, listed from the shortest. That one was used if it could be, so the list may repeat items here. |
 | `:possible_gap` | There's none that can be used. The batch follows its lead, and the ignored edges of both are kept. |
 | `:stale(overlap)` | There's one, but it's more than the batch's count of reliable items, so the batch has nothing new. It takes a look-back. |
-| `:empty` | The batch has no items, and isn't the first. Its position is the list's length at that time. It takes a look-back. |
+| `:empty` | The batch has no items, and isn't the first. Its position is the list's end at that time. It takes a look-back. |
 
 Where batches overlap, an ignored edge gives way to the neighbor's item at that place. Beside a possible gap, and at the two ends of the list, nothing can replace an edge, so those items are still unreliable.
 
@@ -78,6 +79,37 @@ A batch is *set aside* if it's empty, or if the overlap used is more than its co
 - It can also be one if it reaches across repeats that an ambiguous seam left, since the list differs from the feed there. Or it can match somewhere else by chance, and lose its new entries.
 - A poll that has items, but fewer reliable ones than the minimum, is still a possible gap, and so is the poll after an empty first one.
 
+### Taking items out
+A poller that runs for months can move entries to its own store as it goes, so that the list doesn't keep them all.
+
+```stet
+import local/stitch { Options, Stitched }
+
+fn main() {
+  // The last line of each poll may be only half written.
+  polls: List<List<Text>> = [["a", "b", "c", "d?"], ["b", "c", "d", "e", "f?"], ["d", "e", "f", "g"]]
+  var feed = Stitched<Text>.new(Options { min_overlap: 2, ignored_tail: 1 })
+  for poll in polls {
+    feed.add(poll, (a, b) => a == b)
+    if feed.seams.last() is some(:possible_gap) { Console.print("may be missing entries") }
+
+    entries = feed.take_oldest(feed.items.size)
+    Console.print("store {entries.join(" ")}")  // a b c, then d e, then f
+  }
+
+  // The last ignored tail stays in the list, so read it when you stop.
+  Console.print("{feed.taken} taken, {feed.items.join(" ")} left")  // 6 taken, g left
+}
+```
+
+You can take at any time, whether you began with `join` or with `add`. It changes no position or verdict, earlier or later. What you've taken, followed by `items`, is always the list that you'd have if you had never taken, and that's what the rest of this page means by the list.
+
+- **Positions count from the first item ever listed.** A place in `items` is a position less `taken`. That's negative for an item that you've taken, and even a new batch can start at one.
+- **The list's ignored tail stays for as long as a later batch could replace it,** so you can get fewer items than the list has. With no `ignored_tail`, you can take them all. (`taken` also stops at 2^56 - 2^48, so that positions fit in a Size.)
+- **The memory of taken items is freed or used again,** apart from private copies of the lead and of what the look-back reaches. So with a look-back that's longer than the list, everything since the last possible gap is kept.
+- **`positions` and `seams` keep growing,** by about 32 bytes a batch. Three million polls of 50 numbers, five new in each, use 97 MB if you take as you go, and 216 MB if you don't.
+- **A take moves the items that are left.** That took 6 ms with 15 million numbers left, so take a large backlog in a few large counts, and not in many small ones.
+
 ### With a tolerance
 Overlaps with the lead are found between the two batches as you gave them. But the list keeps the first copy of each item, and later readings can drift too far from that to pass your test. If the shortest overlap doesn't fit the list's copies, no overlap is used, and the list repeats the items that the batches share. The seam is then a possible gap if that was its only overlap. If it has several, it's ambiguous and lists them all, as usual.
 
@@ -93,13 +125,17 @@ A seam costs one to three comparisons for each item, if items seldom repeat: 200
 
 A look-back adds about one comparison to a seam for each item that it reaches, however long the list is: 300,000 polls of 50 took 0.06 s with a look-back of 200. In long runs of repeats, it adds up to the look-back times the batch size.
 
+A take's time grows with the items in `items`, and with the lead and the look-back. A million polls of 50, each followed by a take of 5, took 0.1 s.
+
 ## What's proved
-These are proved for any options, on Ints and on Texts, with any equality test at all. They hold of what `join` returns. They also hold after every `add`, whether you began with `Stitched.new` or with `join`, as long as you pass the same test each time.
+These are proved for any options, on Ints and on Texts, with any equality test at all. They hold of what `join` returns. They also hold after every `add`, whether you began with `Stitched.new` or with `join`, as long as you pass the same test each time. If you take items, they hold of those followed by what's left.
 - Every batch, apart from its ignored edges, appears intact at its position: each item there is the batch's own, or one that your test calls the same. Where reliable items overlap, the list has the first copy.
 - A seam is ambiguous just when it has several trusted overlaps, and it lists exactly those. They're the ones between the batch and its lead as you gave them, and the longer ones within the look-back. It's joined or stale just when it has only one, and that fits the list's copies too, and it's stale if that's more than the batch's count of reliable items. It's empty just when the batch is and the look-back is above 0. Otherwise it's a possible gap.
 - A possible gap loses nothing: the batch and its lead share no place, and the edges that face each other are kept.
 - Each batch is placed by its shortest overlap, or by none if that doesn't fit the list's copies. No overlap reaches past the list's first reliable item or across a possible gap. Every item of the list came from a batch that covers its place.
-- `join` and `add` always return and never panic, if your test does likewise. (A `min_overlap` below 1 or a negative edge or look-back panics earlier, where you build the `Options`. That's checked at run time.)
+- After any mix of adding and taking, the items that came out, followed by those that are left, are just the list of a caller who never took, and `taken` counts those that came out. So none is lost, and none comes out twice or out of order. Every position and verdict is the same as that caller's.
+- A take returns no more than its count. It returns fewer only if no more than `ignored_tail` items are left, or `taken` is at its limit.
+- `join`, `add` and `take_oldest` always return and never panic, if your test does likewise. (A `min_overlap` below 1 or a negative edge or look-back panics earlier, where you build the `Options`, and so does a negative count, where you pass it. That's checked at run time.)
 
 For a caller who polls, `add` never changes an earlier position or verdict, and the only items that it can replace are the last `ignored_tail` of the list. A batch that's set aside leaves the list as it was. That holds even if the test changes between calls.
 
@@ -115,13 +151,14 @@ These are proved on Ints:
 - A batch with no true overlap to trust can still match by chance. It's then joined, stale or ambiguous, and entries can go missing. So can one whose true overlap is a longer one that the list's repeats or drifting readings hide. A higher `min_overlap` or a lower `look_back` makes that less likely.
 - An ambiguous seam may repeat entries, and so may a possible gap.
 - Other item types run the same code, but the claims aren't proved for them here. To prove them for yours, claim `is_stitching_of` on a function that calls the package, as proved.stet does.
-- Running out of memory isn't covered, and nor is how long a call takes.
+- Running out of memory isn't covered, and nor is how long a call takes or how much memory it frees.
 
 ## What's only tested
 - That the result agrees with a plain version, on all small cases and on generated ones, under true equalities, tolerances and one-way tests, with and without ignored edges and a look-back. That covers which of two ignored items is kept where they fall on one place.
 - That a feed of distinct entries comes back with no repeats if it's polled often enough, and has a possible gap just where a poll came too late.
 - That with a look-back, such a feed comes back with no repeats and no possible gap despite stale, short and empty polls, and that each has its true position.
 - That a joined seam is in its true place when polls come often enough and readings drift within a tolerance.
+- That a take leaves an ignored tail only if a later batch could replace it, and that copies of taken items are dropped once no seam can reach them.
 - The rules above, on bytes and records.
 - That your test is never given an ignored edge.
 - That the package installs into a new project, and that the examples above then run as shown (test/install.sh).

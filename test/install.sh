@@ -62,6 +62,9 @@ run_readme_example
 write_readme_example 2
 prints "[1, 2, 3, 4, 5, 6, 7]" "[joined (overlap 2), stale (overlap 5), empty, joined (overlap 2)]"
 
+write_readme_example 3
+prints "store a b c" "store d e" "store f" "6 taken, g left"
+
 # The package's guards are proved again for each of a user's types and tests.
 new_project other_types
 install_as_in_readme
@@ -81,6 +84,10 @@ fn use_every_call<T: Owned + Copy>(batch: List<T>, same: pure fn(T, T) -> Bool) 
   added.add(joined.items, same)
   added.add(batch, same)
   Console.print("{added.items.size} {added.seams}")
+
+  oldest = joined.take_oldest(Int.max_value())
+  joined.add(batch, same)
+  Console.print("{oldest.size} taken, {joined.items.size} left")
 }
 
 fn look_back() {
@@ -99,5 +106,8 @@ fn main() {
 }
 END
 passes prove
-prints "3 [joined (overlap 3)]" "2 [joined (overlap 2)]" "5 [ambiguous (overlaps [1, 2])]" \
-  "1 [joined (overlap 1)]" "3 [empty, stale (overlap 3)]"
+prints "3 [joined (overlap 3)]" "3 taken, 0 left" \
+  "2 [joined (overlap 2)]" "2 taken, 0 left" \
+  "5 [ambiguous (overlaps [1, 2])]" "4 taken, 1 left" \
+  "1 [joined (overlap 1)]" "1 taken, 0 left" \
+  "3 [empty, stale (overlap 3)]"
