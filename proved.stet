@@ -228,8 +228,8 @@ fn poll_and_take<T: Owned + Copy>(
   var whole = stitch.join(first, options, same)
   var rest = whole, stored = List<T>()
   for step in steps {
-    invariant rest.is_rest_of(whole)
-    invariant identical(stored[..], whole.items[..rest.taken])
+    // The two stay ready to give the same answers, and no batch replaces an item that was taken.
+    invariant rest.is_rest_of(whole) and identical(stored[..], whole.items[..rest.taken])
 
     match step {
       :add(batch) => {

@@ -197,7 +197,6 @@ internal proof fn taking_changes_no_answer<T: Owned>(
     lead = whole_before.lead
     end_of_run_is_enough(seam, rest_before.run(), run, lead, batch, whole.options, same)
     only_one_verdict_is_safe(seam, other, run, lead, batch, whole.options, same)
-    verdict_is_in_bounds(seam, rest_before.run(), lead, batch, whole.options, same)
   }
 }
 
@@ -217,13 +216,6 @@ proof fn end_of_run_is_enough<T: Exact>(
   claim is_safe_verdict(seam, run, lead, batch, options, same)
   claim used_overlap(seam.overlaps(), run, batch, options, same)
     == used_overlap(seam.overlaps(), end, batch, options, same)
-
-  prove every count: Size {
-    if count <= options.look_back
-        or options.ignored_head + count + options.ignored_tail <= lead.size {
-      fits_run(run, batch, count, options, same) == fits_run(end, batch, count, options, same)
-    }
-  }
 }
 
 proof fn only_one_verdict_is_safe<T: Exact>(
