@@ -107,7 +107,7 @@ You can take at any time, whether you began with `join` or with `add`. It change
 - **Positions count from the first item ever listed.** A place in `items` is a position less `taken`. That's negative for an item that you've taken, and even a new batch can start at one.
 - **The list's ignored tail stays for as long as a later batch could replace it,** so you can get fewer items than the list has. With no `ignored_tail`, you can take them all. (`taken` also stops at 2^56 - 2^48, so that positions fit in a Size.)
 - **The memory of taken items is freed or used again,** apart from private copies of the lead and of what the look-back reaches. So with a look-back that's longer than the list, everything since the last possible gap is kept.
-- **`positions` and `seams` keep growing,** by about 32 bytes a batch. Three million polls of 50 numbers, five new in each, use 97 MB if you take as you go, and 216 MB if you don't.
+- **`positions` and `seams` keep growing,** by about 32 bytes a batch. Three million polls of 50 numbers, five new in each, use 97 MB if you take as you go, and 216 MB if you don't. An ambiguous verdict also keeps its list of overlaps, so polls of 50 equal entries cost about 450 bytes each, or 1,400 with a look-back of 150.
 - **A take moves the items that are left.** That took 6 ms with 15 million numbers left, so take a large backlog in a few large counts, and not in many small ones.
 
 ### With a tolerance
@@ -128,29 +128,38 @@ A look-back adds about one comparison to a seam for each item that it reaches, h
 A take's time grows with the items in `items`, and with the lead and the look-back. A million polls of 50, each followed by a take of 5, took 0.1 s.
 
 ## What's proved
-These are proved for any options, on Ints and on Texts, with any equality test at all. They hold of what `join` returns. They also hold after every `add`, whether you began with `Stitched.new` or with `join`, as long as you pass the same test each time. If you take items, they hold of those followed by what's left.
-- Every batch, apart from its ignored edges, appears intact at its position: each item there is the batch's own, or one that your test calls the same. Where reliable items overlap, the list has the first copy.
-- A seam is ambiguous just when it has several trusted overlaps, and it lists exactly those. They're the ones between the batch and its lead as you gave them, and the longer ones within the look-back. It's joined or stale just when it has only one, and that fits the list's copies too, and it's stale if that's more than the batch's count of reliable items. It's empty just when the batch is and the look-back is above 0. Otherwise it's a possible gap.
+These rules are proved for any options, on Ints and on Texts, with any equality test at all. They hold after `join` and after every `add`, as long as you pass the same test each time. If you take items, "the list" means those that you took, followed by those that are left.
+
+**The list**
+- Every batch, apart from its ignored edges, appears intact at its position: each item there is the batch's own, or one that your test calls the same.
+- Every item of the list came from a batch that covers its place. Where reliable items overlap, the list has the first copy.
+- Each batch is placed by its shortest overlap, or by none if that doesn't fit the list's copies. No overlap reaches past the list's first reliable item or across a possible gap.
 - A possible gap loses nothing: the batch and its lead share no place, and the edges that face each other are kept.
-- Each batch is placed by its shortest overlap, or by none if that doesn't fit the list's copies. No overlap reaches past the list's first reliable item or across a possible gap. Every item of the list came from a batch that covers its place.
-- After any mix of adding and taking, the items that came out, followed by those that are left, are just the list of a caller who never took, and `taken` counts those that came out. So none is lost, and none comes out twice or out of order. Every position and verdict is the same as that caller's.
-- A take returns no more than its count. It returns fewer only if no more than `ignored_tail` items are left, or `taken` is at its limit.
-- `join`, `add` and `take_oldest` always return and never panic, if your test does likewise. (A `min_overlap` below 1 or a negative edge or look-back panics earlier, where you build the `Options`, and so does a negative count, where you pass it. That's checked at run time.)
 
-For a caller who polls, `add` never changes an earlier position or verdict, and the only items that it can replace are the last `ignored_tail` of the list. A batch that's set aside leaves the list as it was. That holds even if the test changes between calls.
+**The verdicts.** A seam's trusted overlaps are those between the batch and its lead as you gave them, and the longer ones within the look-back.
+- If it has several, it's ambiguous, and lists exactly those.
+- If it has just one, and that fits the list's copies, it's joined. It's stale instead if that overlap is more than the batch's count of reliable items.
+- If the batch has no items and the look-back is above 0, it's empty.
+- Otherwise it's a possible gap.
 
-These are proved on Ints:
+**The calls**
+- Taking changes no answer. After any mix of adding and taking, the list, the positions and the verdicts are those of a caller who never took. So a take loses no item, and none comes out twice or out of order. `taken` counts those that came out.
+- A take returns no more than its count. It returns fewer only if at most `ignored_tail` items are left, or `taken` is at its limit.
+- `add` never changes an earlier position or verdict, and can only replace the list's last `ignored_tail` items. A batch that's set aside leaves the list as it was. These hold even if your test changes between calls.
+- `join`, `add` and `take_oldest` always return and never panic, if your test does likewise. But a number that's out of range panics where you give it: a `min_overlap` below 1, or a negative edge, look-back or count.
+
+**These are proved on Ints only:**
 - A batch that `add` sets aside changes nothing, under any test: the list, and every other batch's position and verdict, are just as if you'd left it out. For `join`, that's only tested.
 - With no look-back, nothing is set aside, and a batch's only overlaps are those with the batch before.
-- No entry goes missing, under any test, for `join` and `add` alike. If a batch's true overlap is long enough to trust and passes your test (against the list's copies, and within the look-back, if it's a longer one), or its seam is a possible gap, then each of its new reliable entries has a place of its own in the list, in order.
-- So with `==`, if every poll of a feed starts and ends no earlier than the one before, and truly overlaps it by enough to trust, the list holds the whole stretch that was polled, in order, apart from the edges at its two ends.
-- Under a true equality, such as `==` or comparing by a key, each verdict of `join` lists exactly the seam's trusted overlaps, so the list's older copies never turn one into a possible gap.
-- With `==`, if the batches were cut from one feed, and one starts and ends no earlier than its lead, and truly overlaps it by enough to trust, `join` reports that overlap, and never puts them closer together than they were in the feed.
+- If a batch's true overlap is one of its seam's trusted overlaps, or the seam is a possible gap, then each of its new reliable entries is in the list, in order. That holds under any test.
+- So with `==`, if every poll of a feed *keeps up* with the one before, the list has every entry of the stretch that was polled, in order, apart from the edges at its two ends. There may be repeats among them. A poll keeps up with another if it starts no earlier, ends no earlier, and shares at least `min_overlap` reliable entries with it.
+- With `==`, if a poll of a feed keeps up with its lead, `join` reports their true overlap, and never puts the two closer together than they were in the feed.
+- Under a true equality, such as `==` or comparing by a key, `join` only reports a possible gap where there's no trusted overlap at all.
 
 ### Where the proofs stop
-- A batch with no true overlap to trust can still match by chance. It's then joined, stale or ambiguous, and entries can go missing. So can one whose true overlap is a longer one that the list's repeats or drifting readings hide. A higher `min_overlap` or a lower `look_back` makes that less likely.
+- Entries can go missing if a batch's true overlap isn't one of the trusted ones, and the batch matches somewhere else by chance. It's then called joined, stale or ambiguous. The true overlap may be too short, reach too far back, or be hidden by drifting readings or the list's repeats. A higher `min_overlap` or a lower `look_back` makes a chance match less likely.
 - An ambiguous seam may repeat entries, and so may a possible gap.
-- Other item types run the same code, but the claims aren't proved for them here. To prove them for yours, claim `is_stitching_of` on a function that calls the package, as proved.stet does.
+- Other item types run the same code, but the rules aren't proved for them here. To prove those on the list and the verdicts for yours, claim `is_stitching_of` on a function that joins or adds, as proved.stet does. That claim doesn't cover taking, and is false once an item has been taken.
 - Running out of memory isn't covered, and nor is how long a call takes or how much memory it frees.
 
 ## What's only tested
