@@ -127,6 +127,55 @@ fn set_aside_after_taking(name: Str, size: Size, count: Size) {
   check(next == size / 2 and stitched.seams.all(seam => seam == :stale(5)), name, started)
 }
 
+// Adds these polls of fifty numbers, five new in each, and takes this many items after each.
+fn add_polls(edit stitched: Stitched<Int>, from: Size, to: Size, count: Size, edit next: Int) {
+  for poll in from..to {
+    stitched.add(List.filled_by(50, i => 5 * poll + i), (a, b) => a == b)
+    if count > 0 { store(stitched.take_oldest(count), edit next) }
+  }
+}
+
+fn backlog(polls: Size) -> Stitched<Int> {
+  var stitched = Stitched<Int>.new(Options { min_overlap: 2 }), next = 0
+  add_polls(edit stitched, 0, polls, 0, edit next)
+  stitched
+}
+
+fn check_in_time(is_right: Bool, name: Str, started: MonotonicTime) {
+  check(is_right, name, started)
+  if Clock.monotonic() - started > 5s { panic("too slow for {name}") }
+}
+
+fn take_in_pages(name: Str, polls: Size, page_size: Size) {
+  var stitched = backlog(polls), next = 0
+  total = 5 * polls + 45
+
+  started = Clock.monotonic()
+  loop {
+    page = stitched.take_oldest(page_size)
+    if page.size != min(page_size, total - next) { panic("a page had {page.size} items") }
+    if page.is_empty() { break }
+    store(page, edit next)
+  }
+
+  check_in_time(next == total and stitched.items.is_empty(), name, started)
+}
+
+// The list never gets shorter, so every take leaves 15 million items.
+fn take_behind_backlog(name: Str) {
+  var stitched = backlog(3_000_000), next = 0
+
+  started = Clock.monotonic()
+  add_polls(edit stitched, 3_000_000, 4_000_000, 5, edit next)
+  check_in_time(
+    next == 5_000_000
+      and stitched.items == List.filled_by(15_000_045, i => 5_000_000 + i)
+      and stitched.positions.last() == 19_999_995,
+    name,
+    started,
+  )
+}
+
 // Stands in for a caller's store, which has to get each number from 0 in turn.
 fn store(numbers: [Int], edit next: Int) {
   for number in numbers {
@@ -146,4 +195,7 @@ fn main() {
   take_behind_polls("1,000,000 polls of 50, taking 5 after each")
   take_everything("500,000 polls of 50, half of them stale, taking all after each", 500_000)
   set_aside_after_taking("200,000 stale polls after taking half of 2,000,000", 2_000_000, 200_000)
+  take_in_pages("a backlog of 3,000,000 polls, in pages of 1,000", 3_000_000, 1000)
+  take_in_pages("a backlog of 100,000 polls, one item at a time", 100_000, 1)
+  take_behind_backlog("1,000,000 polls after a backlog of 3,000,000, taking 5 after each")
 }
