@@ -10,7 +10,7 @@ fn main() {
   polls: List<List<Text>> = [["a", "b", "c", "d"], ["c", "d", "e", "f"], ["x", "y"]]
   feed = stitch.join(polls, Options { min_overlap: 2 }, (a, b) => a == b)
 
-  Console.print(feed.items.join(" "))  // a b c d e f x y
+  Console.print(feed.items().list().join(" "))  // a b c d e f x y
   for i, seam in feed.seams {
     at = feed.positions[i + 1]
     match seam {
@@ -30,6 +30,7 @@ Each batch has to run in the same direction as the batches do, so if a service l
 | `stitch.join(batches, options, same)` | Stitches the batches, and returns a `Stitched`. |
 | `stitch.Stitched<T>.new(options)` | Starts with no batches. |
 | `stitched.add(batch, same)` | Adds one batch as it arrives, with the result that `join` would give. It keeps the batch for as long as that's the lead. |
+| `stitched.items()` | Lends you the list, without a copy. See Reading the list, below. |
 | `stitched.take_oldest(count)` | Takes up to `count` of the oldest items out of the list, and returns them in order. See Taking items out, below. |
 
 `same(earlier, later)` is your equality test. It may look at only some fields, or allow a tolerance.
@@ -40,7 +41,7 @@ Each batch has to run in the same direction as the batches do, so if a service l
 | `ignored_head`, `ignored_tail` | How many items at the start and the end of each batch are unreliable, such as a half-written last line. They're never compared and don't count toward an overlap. Both are 0 unless you set them. |
 | `look_back` | How many reliable items from the list's end to search for a poll's start, so that stale, short and empty polls do no harm. It's 0 unless you set it. See Looking back, below. |
 
-A `Stitched` has `items`, `positions`, `seams` and `taken`, which is how many items you've taken out in all. Until you take it, item `j` of batch `i` is at `items[positions[i] + j - taken]`, counting its ignored head, and `seams[i]` is the verdict on batch `i + 1`. Each batch is judged against its *lead*, which is the latest earlier batch that wasn't set aside. With no look-back, that's the batch before. An overlap of k puts a batch's first reliable item on the k-th reliable item from the list's end.
+A `Stitched` also has `positions`, `seams` and `taken`, which is how many items you've taken out in all. Until you take it, item `j` of batch `i` is at place `positions[i] + j - taken` of `items()`, counting its ignored head, and `seams[i]` is the verdict on batch `i + 1`. Each batch is judged against its *lead*, which is the latest earlier batch that wasn't set aside. With no look-back, that's the batch before. An overlap of k puts a batch's first reliable item on the k-th reliable item from the list's end.
 
 | Verdict | Meaning |
 |-|-|
@@ -52,6 +53,16 @@ A `Stitched` has `items`, `positions`, `seams` and `taken`, which is how many it
 
 Where batches overlap, an ignored edge gives way to the neighbor's item at that place. Beside a possible gap, and at the two ends of the list, nothing can replace an edge, so those items are still unreliable.
 
+### Reading the list
+| To get | Write |
+|-|-|
+| Its size | `stitched.items().size`, or `is_empty()` |
+| An item by its place, from 0 | `stitched.items().get(place)`, or `last()`. Each returns none if there's no such item. |
+| All of it, in order | `for item in stitched.items()`, or `for place, item in stitched.items()`. It's an iterator, so it has `map`, `any` and the like too. |
+| A copy, as a List | `stitched.items().list()` |
+
+Only `list()` copies items, and the size and `get` take the same time however long the list is.
+
 ### Looking back
 A real service sometimes returns an older window, or a reply that's cut short or empty. With no look-back, each of those makes a false possible gap, and repeats.
 
@@ -62,7 +73,7 @@ fn main() {
   polls: List<List<Int>> = [[1, 2, 3, 4], [3, 4, 5, 6], [2, 3, 4, 5], [], [5, 6, 7]]
   feed = stitch.join(polls, Options { min_overlap: 2, look_back: 8 }, (a, b) => a == b)
 
-  Console.print("{feed.items}")  // [1, 2, 3, 4, 5, 6, 7]
+  Console.print("{feed.items().list()}")  // [1, 2, 3, 4, 5, 6, 7]
   Console.print("{feed.seams}")  // [joined (overlap 2), stale (overlap 5), empty, joined (overlap 2)]
 }
 ```
@@ -93,18 +104,18 @@ fn main() {
     feed.add(poll, (a, b) => a == b)
     if feed.seams.last() is some(:possible_gap) { Console.print("may be missing entries") }
 
-    entries = feed.take_oldest(feed.items.size)
+    entries = feed.take_oldest(feed.items().size)
     Console.print("store {entries.join(" ")}")  // a b c, then d e, then f
   }
 
   // The last ignored tail stays in the list, so read it when you stop.
-  Console.print("{feed.taken} taken, {feed.items.join(" ")} left")  // 6 taken, g left
+  Console.print("{feed.taken} taken, {feed.items().list().join(" ")} left")  // 6 taken, g left
 }
 ```
 
-You can take at any time, whether you began with `join` or with `add`. It changes no position or verdict, earlier or later. What you've taken, followed by `items`, is always the list that you'd have if you had never taken, and that's what the rest of this page means by the list.
+You can take at any time, whether you began with `join` or with `add`. It changes no position or verdict, earlier or later. What you've taken, followed by `items()`, is always the list that you'd have if you had never taken, and that's what the rest of this page means by the list.
 
-- **Positions count from the first item ever listed.** A place in `items` is a position less `taken`. That's negative for an item that you've taken, and even a new batch can start at one.
+- **Positions count from the first item ever listed.** A place in `items()` is a position less `taken`. That's negative for an item that you've taken, and even a new batch can start at one.
 - **The list's ignored tail stays for as long as a later batch could replace it,** so you can get fewer items than the list has. With no `ignored_tail`, you can take them all. (`taken` also stops at 2^56 - 2^48, so that positions fit in a Size.)
 - **The memory of taken items is freed or used again,** apart from private copies of the lead and of what the look-back reaches. So with a look-back that's longer than the list, everything since the last possible gap is kept.
 - **`positions` and `seams` keep growing,** by about 32 bytes a batch. Three million polls of 50 numbers, five new in each, use 97 MB if you take as you go, and 216 MB if you don't. An ambiguous verdict also keeps its list of overlaps, so polls of 50 equal entries cost about 450 bytes each, or 1,400 with a look-back of 150.
@@ -116,7 +127,7 @@ Overlaps with the lead are found between the two batches as you gave them. But t
 ## What these choices cost
 - **An ambiguous seam uses its shortest overlap.** So a feed of equal entries grows on every poll, even if nothing is new. With a minimum of 1, four polls of [7, 7, 7] give nine items.
 - **An overlap below the minimum isn't listed, and doesn't make a seam ambiguous.** So if that's the true one, a longer chance match is called joined, and entries are lost with no warning. With a minimum of 2, the feed [1, 7, 7, 7, 2] polled as [1, 7, 7] and [7, 7, 2] comes back as [1, 7, 7, 2].
-- **Ignored edges are kept beside a possible gap and at the list's two ends.** So the list can hold unreliable items there, such as a half-written line, and nothing in `items` marks them.
+- **Ignored edges are kept beside a possible gap and at the list's two ends.** So the list can hold unreliable items there, such as a half-written line, and nothing in the list marks them.
 - **A lone overlap that doesn't fit the list's copies is a possible gap.** So the verdict doesn't tell drift from a real gap, and the shared items repeat. With a minimum of 1 and numbers the same if within 1, one entry read as [10], [11] and [12] gives [10, 12], with a possible gap before the 12.
 - **A very short poll isn't skipped over, and with no look-back nor is an empty one.** A batch with fewer reliable items than the minimum has a possible gap on each side, and its neighbors' shared items appear twice. With no look-back, [1, 2, 3], [] and [2, 3, 4] give [1, 2, 3, 2, 3, 4], though nothing was missed.
 
@@ -125,7 +136,7 @@ A seam costs one to three comparisons for each item, if items seldom repeat: 200
 
 A look-back adds about one comparison to a seam for each item that it reaches, however long the list is: 300,000 polls of 50 took 0.06 s with a look-back of 200. In long runs of repeats, it adds up to the look-back times the batch size.
 
-A take's time grows with the items in `items`, and with the lead and the look-back. A million polls of 50, each followed by a take of 5, took 0.1 s.
+A take's time grows with the items that are left, and with the lead and the look-back. A million polls of 50, each followed by a take of 5, took 0.1 s.
 
 ## What's proved
 These rules are proved for any options, on Ints and on Texts, with any equality test at all. They hold after `join` and after every `add`, as long as you pass the same test each time. If you take items, "the list" means those that you took, followed by those that are left.

@@ -123,7 +123,7 @@ proof fn copies_are_interchangeable(
     run = stitched.run_at(batches, i)
     prove stitch.is_safe_verdict(seam, run, lead, batches[i + 1], options, same)
     prove lead.size <= run.size
-    prove stitch.is_intact_at(stitched.items, stitched.positions[at], lead, options, same)
+    prove stitch.is_intact_at(stitched.listed(), stitched.positions[at], lead, options, same)
     prove every j in options.ignored_head..lead.size - options.ignored_tail {
       every later in batches[i + 1] {
         same(run[run.size - lead.size + j], later) == same(lead[j], later)
@@ -179,7 +179,7 @@ pub fn poll_with_and_without(
 
   claim result.0.positions.size == batches.size
   claim if result.0.seams[i - 1].sets_aside(batches[i].size, options) {
-    result.1.items == result.0.items
+    result.1.listed() == result.0.listed()
       and result.1.positions == result.0.positions.without(i)
       and result.1.seams == result.0.seams.without(i - 1)
   }
@@ -229,7 +229,7 @@ fn poll_and_take<T: Owned + Copy>(
   var rest = whole, stored = List<T>()
   for step in steps {
     // The two stay ready to give the same answers, and no batch replaces an item that was taken.
-    invariant rest.is_rest_of(whole) and identical(stored[..], whole.items[..rest.taken])
+    invariant rest.is_rest_of(whole) and identical(stored[..], whole.listed()[..rest.taken])
 
     match step {
       :add(batch) => {
@@ -251,7 +251,7 @@ pub type Step<T: Owned> = add(List<T>) | take_oldest(Count)
 // Whether a caller who took `stored` has each item just once and in order, and the same positions
 // and verdicts as one who never took.
 pub spec fn hides_nothing<T: Owned>(stored: [T], rest: Stitched<T>, whole: Stitched<T>) -> Bool {
-  identical(stored + rest.items, whole.items)
+  identical(stored + rest.listed(), whole.listed())
     and rest.taken == stored.size
     and rest.positions == whole.positions
     and rest.seams == whole.seams
@@ -361,7 +361,7 @@ pub proof fn no_entry_goes_missing(
       options,
       (a, b) => matching.has((a, b)),
     ),
-    stitched.items,
+    stitched.listed(),
   )
 
   new_entries_appear(stitched, batches, true_overlaps, options, (a, b) => matching.has((a, b)))
@@ -503,7 +503,7 @@ pub proof fn the_feed_comes_back(
   require are_cut_from(feed, starts, batches, options)
   require are_polled_in_time(starts, batches, options)
 
-  claim appear_in_order(polled_entries(feed, starts, batches, options), stitched.items)
+  claim appear_in_order(polled_entries(feed, starts, batches, options), stitched.listed())
 
   true_overlaps =
     range_list(0, batches.size - 1).map(i => true_overlap_at(starts, batches, options, i))

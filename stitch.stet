@@ -6,6 +6,7 @@ must not panic
 
 part proofs/stitch
 
+import ./items
 import ./overlap { find_overlaps, matches_from_end, overlaps_by }
 
 // An overlap of no items would fit anywhere, so it's never trusted.
@@ -14,6 +15,8 @@ pub type MinOverlap = Int where it >= 1
 pub type LookBack = Int where it >= 0
 
 pub type Count = Int where it >= 0
+
+pub type Items<T: Owned> = items.Items<T>
 
 // A position has to fit in a Size, even at the end of the longest list that there can be.
 pub const max_taken = (1 << 56) - (1 << 48)
@@ -61,22 +64,22 @@ Seam is Shown {
   }
 }
 
-// The batches so far, as one list. Item j of batch i is at `items[positions[i] + j - taken]` until
-// it's taken, and `seams[i]` lies between batch i + 1 and its lead.
+// The batches so far, as one list. Item j of batch i is at place `positions[i] + j - taken` of
+// `items()` until it's taken, and `seams[i]` lies between batch i + 1 and its lead.
 pub type Stitched<T: Owned> {
   options: Options,
-  // The next batch's lead, as it was given. It ends where `items` does, which may have older
+  // The next batch's lead, as it was given. It ends where `list` does, which may have older
   // copies.
   lead: List<T>,
-  // Where the latest run starts in `items`, or 0 if its start was taken. A run is a stretch of the
+  // Where the latest run starts in `list`, or 0 if its start was taken. A run is a stretch of the
   // list that has no possible gap in it.
   run_start: Size,
   // A copy of the latest run's end, while the next seam can reach items that were taken. Seams are
-  // then judged by this, and not by `items`. Otherwise it's empty.
+  // then judged by this, and not by `list`. Otherwise it's empty.
   run_copy: List<T> = [],
   // Room to list a seam's overlaps in, so that only an ambiguous seam has to allocate any.
   overlaps: List<Size> = [],
-  pub readonly items: List<T>,
+  list: List<T>,
   // How many items have been taken off the front of the list in all.
   pub readonly taken: Size = 0,
   pub readonly positions: List<Size>,
@@ -84,16 +87,16 @@ pub type Stitched<T: Owned> {
 }
   where taken <= max_taken
     and if run_copy.is_empty() {
-      run_start + lead.size <= items.size
+      run_start + lead.size <= list.size
     } else {
       // The copy holds the lead and fits in all that was listed, and a tail that can still be
       // replaced hasn't been taken.
       run_start == 0
-        and lead.size <= run_copy.size <= taken + items.size
-        and (options.ignored_tail <= items.size or not can_be_continued(run_copy.size, options))
+        and lead.size <= run_copy.size <= taken + list.size
+        and (options.ignored_tail <= list.size or not can_be_continued(run_copy.size, options))
     }
   claim @seams.size == max(@positions.size - 1, 0)
-  claim if @positions.is_empty() { @items.is_empty() }
+  claim if @positions.is_empty() { @listed().is_empty() }
 
 // Stitches batches that are given in order. `same` says whether two items are the same entry, and
 // is given the earlier one first.
@@ -131,7 +134,7 @@ pub fn join<T: Owned + Copy>(
 pub fn Stitched.new(options: Options) -> Stitched<T> {
   claim result.options == options and result.positions.is_empty()
 
-  Stitched { options, lead: [], run_start: 0, items: [], positions: [], seams: [] }
+  Stitched { options, lead: [], run_start: 0, list: [], positions: [], seams: [] }
 }
 
 // Adds the next batch, with its position and, unless it's the first, the verdict on its seam. If
@@ -151,7 +154,14 @@ pub fn Stitched.add<T: Owned + Copy>(edit self, take batch: List<T>, same: pure 
 
   lead = replace(edit @lead, [])
   if @add_after(lead, batch, same) { @lead = batch } else { @lead = lead }
-  if not @run_copy.is_empty() and @reach() <= @items.size { @run_copy = [] }
+  if not @run_copy.is_empty() and @reach() <= @list.size { @run_copy = [] }
+}
+
+// Returns the items that haven't been taken, without copying them.
+pub fn Stitched.items(self) -> Items<T> {
+  claim identical(result.in_order(), @listed())
+
+  Items.of(@list)
 }
 
 // Takes up to `count` of the oldest items out of the list, and returns them in order. It only stops
@@ -159,12 +169,12 @@ pub fn Stitched.add<T: Owned + Copy>(edit self, take batch: List<T>, same: pure 
 // verdict depends on what was taken.
 pub fn Stitched.take_oldest<T: Owned + Copy>(edit self, count: Count) -> List<T> {
   claim terminates
-  claim identical(result + @items, old @items) and @taken == old @taken + result.size
+  claim identical(result + @listed(), (old self).listed()) and @taken == old @taken + result.size
   claim @positions == old @positions and @seams == old @seams and @options == old @options
 
   // It takes all that it was asked for, unless no more than an ignored tail is left.
   claim result.size <= count
-  claim result.size == count or @items.size <= @options.ignored_tail or @taken == max_taken
+  claim result.size == count or @listed().size <= @options.ignored_tail or @taken == max_taken
 
   // It keeps all that later batches are judged by.
   claim every whole: Stitched<T> {
@@ -172,18 +182,18 @@ pub fn Stitched.take_oldest<T: Owned + Copy>(edit self, count: Count) -> List<T>
   }
 
   unsettled = if can_be_continued(@run_size(), @options) { @options.ignored_tail } else { 0 }
-  size = min(min(count, @items.size - unsettled), max_taken - @taken)
+  size = min(min(count, @list.size - unsettled), max_taken - @taken)
 
   reach = @reach()
   if not @run_copy.is_empty() {
     remove_first(edit @run_copy, @run_copy.size - reach)
-  } else if reach > @items.size - size {
-    @run_copy.extend(@items.last_items(reach))
+  } else if reach > @list.size - size {
+    @run_copy.extend(@list.last_items(reach))
   }
 
-  oldest = copy @items[..size]
+  oldest = copy @list[..size]
   @run_start = max(@run_start - size, 0)
-  remove_first(edit @items, size)
+  remove_first(edit @list, size)
   @taken += size
   oldest
 }
@@ -202,9 +212,9 @@ fn remove_first<T>(edit list: List<T>, count: Size) {
 // Returns how much of the latest run is at hand, in the list or in its copy.
 fn Stitched.run_size(self) -> Size {
   // The guards need this in short.
-  claim result == if @run_copy.is_empty() { @items.size - @run_start } else { @run_copy.size }
+  claim result == if @run_copy.is_empty() { @list.size - @run_start } else { @run_copy.size }
 
-  if @run_copy.is_empty() { @items.size - @run_start } else { @run_copy.size }
+  if @run_copy.is_empty() { @list.size - @run_start } else { @run_copy.size }
 }
 
 // Returns how many items at the end of the latest run the next seam can depend on, with the edges.
@@ -233,11 +243,11 @@ inline fn Stitched.add_after<T: Owned + Copy>(
 
   if not @positions.is_empty() {
     list_overlaps(edit @overlaps, lead, batch, @options, same)
-    run = if @run_copy.is_empty() { @items[@run_start..] } else { @run_copy[..] }
+    run = if @run_copy.is_empty() { @list[@run_start..] } else { @run_copy[..] }
     if @options.look_back > 0 {
       if batch.is_empty() {
         @seams.push(:empty)
-        @positions.push(@taken + @items.size)
+        @positions.push(@taken + @list.size)
         return false
       }
 
@@ -245,7 +255,7 @@ inline fn Stitched.add_after<T: Owned + Copy>(
       if @overlaps.first() is some(shortest) and shortest > without_edges(batch, @options).size {
         @seams.push(if @overlaps.size > 1 { :ambiguous(@overlaps) } else { :stale(shortest) })
         @positions.push(
-          @taken + @items.size - @options.ignored_tail - shortest - @options.ignored_head
+          @taken + @list.size - @options.ignored_tail - shortest - @options.ignored_head
         )
         return false
       }
@@ -255,9 +265,9 @@ inline fn Stitched.add_after<T: Owned + Copy>(
     if used > 0 or @overlaps.size > 1 {
       covered = @options.ignored_head + used  // The list already has a place for this many.
       @seams.push(if @overlaps.size > 1 { :ambiguous(@overlaps) } else { :joined(used) })
-      @items.truncate(@items.size - @options.ignored_tail)
-      @positions.push(@taken + @items.size - covered)
-      @items.extend(batch[covered..])
+      @list.truncate(@list.size - @options.ignored_tail)
+      @positions.push(@taken + @list.size - covered)
+      @list.extend(batch[covered..])
       if not @run_copy.is_empty() {
         @run_copy.truncate(@run_copy.size - @options.ignored_tail)
         @run_copy.extend(batch[covered..])
@@ -269,10 +279,10 @@ inline fn Stitched.add_after<T: Owned + Copy>(
     @seams.push(:possible_gap)
   }
 
-  @run_start = @items.size
+  @run_start = @list.size
   @run_copy = []
-  @positions.push(@taken + @items.size)
-  @items.extend(batch)
+  @positions.push(@taken + @list.size)
+  @list.extend(batch)
   true
 }
 
@@ -409,7 +419,7 @@ pub spec fn Stitched.keeps_guarantees(
   @options == options
     and @is_whole()
     and @positions.size == batches.size
-    and (every i, batch in batches { is_intact_at(@items, @positions[i], batch, options, same) })
+    and (every i, batch in batches { is_intact_at(@listed(), @positions[i], batch, options, same) })
     and @knows_its_runs(batches)
     and @has_right_verdicts(batches, same)
     and @is_laid_out_by_verdicts(batches, same)
@@ -418,12 +428,15 @@ pub spec fn Stitched.keeps_guarantees(
     and @holds_only_captured_items(batches)
 }
 
+// The items that haven't been taken, in order.
+pub spec fn Stitched.listed(self) -> [T] { @list }
+
 // Whether nothing has been taken.
 pub spec fn Stitched.is_whole(self) -> Bool { @taken == 0 and @run_copy.is_empty() }
 
 // As much of the latest run as is at hand, with its edges.
 pub spec fn Stitched.run(self) -> [T] {
-  if @run_copy.is_empty() { @items[@run_start..] } else { @run_copy[..] }
+  if @run_copy.is_empty() { @listed()[@run_start..] } else { @run_copy[..] }
 }
 
 // The overlaps that a verdict reports.
@@ -481,7 +494,7 @@ pub spec fn Stitched.start_at(self, i: Int) -> Int {
 pub spec fn Stitched.run_at(self, batches: [List<T>], i: Int) -> [T] {
   start = @start_at(i)
   end = @end_at(batches, i)
-  if start <= end <= @items.size { @items[start..end] } else { [] }
+  if start <= end <= @listed().size { @listed()[start..end] } else { [] }
 }
 
 pub spec fn is_ascending(overlaps: [Size]) -> Bool {
@@ -638,7 +651,7 @@ pub spec fn Stitched.is_ready_like(self, other: Stitched<T>) -> Bool {
     and @is_whole()
     and other.is_whole()
     and @positions.is_empty() == other.positions.is_empty()
-    and identical(@items, other.items)
+    and identical(@listed(), other.listed())
     and identical(@lead, other.lead)
     and @run_start == other.run_start
 }
@@ -654,16 +667,16 @@ pub spec fn Stitched.follows_its_verdict(
   place = position - @taken
   if @seams.last() is some(seam) and seam is not :possible_gap {
     used = used_overlap(seam.overlaps(), before.run(), batch, @options, same)
-    kept = before.items.size - @options.ignored_tail
+    kept = before.listed().size - @options.ignored_tail
     covered = @options.ignored_head + used
     @run_start == before.run_start
-      and place == (if seam is :empty { before.items.size } else { kept - covered })
+      and place == (if seam is :empty { before.listed().size } else { kept - covered })
       and if @has_set_aside(batch) {
-        identical(@items, before.items) and @has_run(before.run(), before)
+        identical(@listed(), before.listed()) and @has_run(before.run(), before)
       } else {
         kept >= 0
           and covered <= batch.size
-          and identical(@items, before.items[..kept] + batch[covered..])
+          and identical(@listed(), before.listed()[..kept] + batch[covered..])
           and before.run().size >= @options.ignored_tail
           and @has_run(
             before.run()[..before.run().size - @options.ignored_tail] + batch[covered..],
@@ -671,10 +684,10 @@ pub spec fn Stitched.follows_its_verdict(
           )
       }
   } else {
-    @run_start == before.items.size
+    @run_start == before.listed().size
       and @run_copy.is_empty()
-      and place == before.items.size
-      and identical(@items, before.items + batch)
+      and place == before.listed().size
+      and identical(@listed(), before.listed() + batch)
   }
 }
 
@@ -684,7 +697,7 @@ pub spec fn Stitched.has_run(self, run: [T], before: Stitched<T>) -> Bool {
     @run_copy.is_empty()
   } else {
     identical(@run_copy[..], run)
-      or (@run_copy.is_empty() and @items.size >= min(run.size, furthest_back(@options)))
+      or (@run_copy.is_empty() and @listed().size >= min(run.size, furthest_back(@options)))
   }
 }
 
@@ -705,11 +718,11 @@ pub spec fn Stitched.is_rest_of(self, whole: Stitched<T>) -> Bool {
     and @options == whole.options
     and @positions == whole.positions
     and @seams == whole.seams
-    and @taken + @items.size == whole.items.size
-    and identical(@items[..], whole.items[@taken..])
+    and @taken + @listed().size == whole.listed().size
+    and identical(@listed(), whole.listed()[@taken..])
     and identical(@lead, whole.lead)
     and is_enough_of(@run(), whole.run(), @options)
-    and @items.size - @run_start <= whole.run().size
+    and @listed().size - @run_start <= whole.run().size
 }
 
 // Whether the list has room for a batch at this position, and holds each of its reliable items
@@ -732,10 +745,10 @@ pub spec fn Stitched.knows_its_runs(self, batches: [List<T>]) -> Bool {
   last = batches.size - 1
   @positions.size == batches.size
     and @run_start == @start_at(last)
-    and @items.size == @end_at(batches, last)
+    and @listed().size == @end_at(batches, last)
     and every i in 0..batches.size {
       @start_at(i) <= min(@run_start, @positions[@lead_at(batches, i)])
-        and @end_at(batches, i) <= @items.size
+        and @end_at(batches, i) <= @listed().size
     }
 }
 
@@ -776,9 +789,9 @@ pub spec fn Stitched.is_laid_out_by_verdicts(
 pub spec fn Stitched.keeps_first_copies(self, batches: [List<T>]) -> Bool {
   @positions.size == batches.size and every i, batch in batches {
     taken = if i == 0 { 0 } else { @end_at(batches, i - 1) - @options.ignored_tail }
-    @positions[i] + batch.size <= @items.size
+    @positions[i] + batch.size <= @listed().size
       and every j in @options.ignored_head..batch.size - @options.ignored_tail {
-        if @positions[i] + j >= taken { identical(@items[@positions[i] + j], batch[j]) }
+        if @positions[i] + j >= taken { identical(@listed()[@positions[i] + j], batch[j]) }
       }
   }
 }
@@ -790,10 +803,10 @@ pub spec fn Stitched.keeps_unjoined_edges(self, batches: [List<T>]) -> Bool {
     batch = batches[lead]
     is_first_of_run = i == 0 or @seams[i - 1] is :possible_gap
     is_last_of_run = i == batches.size - 1 or @seams[i] is :possible_gap
-    @positions[lead] + batch.size <= @items.size and every j in 0..batch.size {
+    @positions[lead] + batch.size <= @listed().size and every j in 0..batch.size {
       if (is_first_of_run and j < @options.ignored_head)
           or (is_last_of_run and j >= batch.size - @options.ignored_tail) {
-        identical(@items[@positions[lead] + j], batch[j])
+        identical(@listed()[@positions[lead] + j], batch[j])
       }
     }
   }
@@ -801,10 +814,10 @@ pub spec fn Stitched.keeps_unjoined_edges(self, batches: [List<T>]) -> Bool {
 
 // Whether each item of the list came from a batch that covers its place.
 pub spec fn Stitched.holds_only_captured_items(self, batches: [List<T>]) -> Bool {
-  @positions.size == batches.size and every at in 0..@items.size {
+  @positions.size == batches.size and every at in 0..@listed().size {
     any i in 0..batches.size {
       0 <= at - @positions[i] < batches[i].size
-        and identical(@items[at], batches[i][at - @positions[i]])
+        and identical(@listed()[at], batches[i][at - @positions[i]])
     }
   }
 }

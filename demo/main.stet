@@ -23,7 +23,7 @@ fn main() {
   ]
 
   log = stitch.join(polls, Options { min_overlap: 2, ignored_tail: 1 }, (a, b) => a == b)
-  for line_number, line in log.items { Console.print("{line_number.zero_pad(2)} {line}") }
+  for line_number, line in log.items() { Console.print("{line_number.zero_pad(2)} {line}") }
 
   for i, seam in log.seams {
     Console.print("Poll {i + 1} starts at line {log.positions[i + 1]}: {describe(seam)}.")

@@ -11,7 +11,7 @@ proof fn new_entries_appear(
 
   claim appear_in_order(
     new_entries(stitched, batches, batches.size, true_overlaps, options, same),
-    stitched.items,
+    stitched.listed(),
   )
 
   if batches.size > 0 {
@@ -20,9 +20,9 @@ proof fn new_entries_appear(
     entries = new_entries(stitched, batches, batches.size, true_overlaps, options, same)
     more_items(
       entries,
-      stitched.items,
+      stitched.listed(),
       reliable_end(stitched, batches, options, last),
-      stitched.items.size,
+      stitched.listed().size,
     )
   }
 }
@@ -49,10 +49,10 @@ proof fn new_entries_appear_up_to(
   require stitched.is_stitching_of(batches, options, same), i < batches.size
   decreases i
 
-  claim reliable_end(stitched, batches, options, i) <= stitched.items.size
+  claim reliable_end(stitched, batches, options, i) <= stitched.listed().size
   claim appear_in_order(
     new_entries(stitched, batches, i + 1, true_overlaps, options, same),
-    stitched.items[..reliable_end(stitched, batches, options, i)],
+    stitched.listed()[..reliable_end(stitched, batches, options, i)],
   )
 
   end = reliable_end(stitched, batches, options, i)
@@ -71,15 +71,15 @@ proof fn new_entries_appear_up_to(
     } else if stitch.is_possible_overlap(run, lead, batches[i], true_overlap, options, same)
         or seam is :possible_gap {
       fresh = reliable_past(batches[i], true_overlap, options)
-      more_entries(earlier, stitched.items, earlier_end, end - fresh.size, end)
+      more_entries(earlier, stitched.listed(), earlier_end, end - fresh.size, end)
     } else {
-      more_items(earlier, stitched.items, earlier_end, end)
+      more_items(earlier, stitched.listed(), earlier_end, end)
     }
   } else {
     first = reliable_past(batches[0], 0, options)
     prove stitched.end_at(batches, 0) == batches[0].size
-    prove first == stitched.items[end - first.size..end]
-    more_entries([], stitched.items, 0, end - first.size, end)
+    prove first == stitched.listed()[end - first.size..end]
+    more_entries([], stitched.listed(), 0, end - first.size, end)
   }
 }
 

@@ -37,12 +37,12 @@ proof fn one_more_batch<T: Owned>(
   }
 
   prove before.knows_its_runs(earlier)
-  prove before.run_start + (if last > 0 { lead.size } else { 0 }) <= before.items.size
+  prove before.run_start + (if last > 0 { lead.size } else { 0 }) <= before.listed().size
   prove after.is_set_aside(batches, last) == after.has_set_aside(batch)
   if last > 0 {
     verdict_is_in_bounds(
       after.seams[last - 1],
-      before.items[before.run_start..],
+      before.listed()[before.run_start..],
       lead,
       batch,
       options,
@@ -50,18 +50,18 @@ proof fn one_more_batch<T: Owned>(
     )
   }
 
-  prove after.items.size >= before.items.size
-  prove every at in 0..before.items.size {
-    if at < before.items.size - options.ignored_tail
+  prove after.listed().size >= before.listed().size
+  prove every at in 0..before.listed().size {
+    if at < before.listed().size - options.ignored_tail
         or at < before.run_start + options.ignored_head {
-      identical(after.items[at], before.items[at])
+      identical(after.listed()[at], before.listed()[at])
     }
   }
 
   prove after.knows_its_runs(batches)
-  prove is_intact_at(after.items, after.positions[last], batch, options, same)
+  prove is_intact_at(after.listed(), after.positions[last], batch, options, same)
   prove every i in 0..last {
-    is_intact_at(after.items, after.positions[i], batches[i], options, same)
+    is_intact_at(after.listed(), after.positions[i], batches[i], options, same)
   }
 
   prove every i, seam in after.seams {
@@ -72,7 +72,7 @@ proof fn one_more_batch<T: Owned>(
         == used_overlap(seam.overlaps(), was, batches[i + 1], options, same)
   } by {
     if i == last - 1 {
-      prove identical(before.run_at(earlier, i), before.items[before.run_start..])
+      prove identical(before.run_at(earlier, i), before.listed()[before.run_start..])
     }
 
     tail_is_ignored(

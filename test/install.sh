@@ -81,20 +81,20 @@ fn use_every_call<T: Owned + Copy>(batch: List<T>, same: pure fn(T, T) -> Bool) 
   joined.add(batch, same)
 
   var added = Stitched<T>.new(options)
-  added.add(joined.items, same)
+  added.add(joined.items().list(), same)
   added.add(batch, same)
-  Console.print("{added.items.size} {added.seams}")
+  Console.print("{added.items().size} {added.seams}")
 
   oldest = joined.take_oldest(Int.max_value())
   joined.add(batch, same)
-  Console.print("{oldest.size} taken, {joined.items.size} left")
+  Console.print("{oldest.size} taken, {joined.items().size} left")
 }
 
 fn look_back() {
   options = Options { min_overlap: 2, look_back: 10 }
   var feed = stitch.join<Int>([[1, 2, 3], []], options, (a, b) => a == b)
   feed.add([1, 2], (a, b) => a == b)
-  Console.print("{feed.items.size} {feed.seams}")
+  Console.print("{feed.items().size} {feed.seams}")
 }
 
 fn main() {

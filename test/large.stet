@@ -13,7 +13,11 @@ fn stitch_windows(name: Str, count: Size, window: Size, step: Size) {
 
   started = Clock.monotonic()
   stitched = stitch.join(batches, options, (a, b) => a == b)
-  check(stitched.items == List.filled_by((count - 1) * step + window, i => i), name, started)
+  check(
+    stitched.items().list() == List.filled_by((count - 1) * step + window, i => i),
+    name,
+    started,
+  )
 }
 
 // Adds windows of numbered lines one at a time, as a caller that polls does.
@@ -26,7 +30,7 @@ fn add_windows(name: Str, count: Size, window: Size, step: Size) {
     stitched.add(lines[batch * step..batch * step + window], (a, b) => a == b)
   }
 
-  check(stitched.items == lines, name, started)
+  check(stitched.items().list() == lines, name, started)
 }
 
 // This is the slowest case, since every overlap matches in full.
@@ -52,12 +56,16 @@ fn look_back_over_windows(name: Str, count: Size, window: Size, step: Size) {
   feed = List.filled_by((count - 1) * step + window, i => i)
 
   started = Clock.monotonic()
-  check(stitch.join(batches, options, (a, b) => a == b).items == feed, "{name}, joined", started)
+  check(
+    stitch.join(batches, options, (a, b) => a == b).items().list() == feed,
+    "{name}, joined",
+    started,
+  )
 
   restarted = Clock.monotonic()
   var stitched = Stitched<Int>.new(options)
   for batch in batches { stitched.add(batch, (a, b) => a == b) }
-  check(stitched.items == feed, "{name}, added", restarted)
+  check(stitched.items().list() == feed, "{name}, added", restarted)
 }
 
 // Setting a batch aside mustn't copy the lead.
@@ -67,7 +75,7 @@ fn set_aside_after_long_lead(name: Str, size: Size, count: Size) {
   stitched.add(List.filled_by(size, i => i), (a, b) => a == b)
   for _ in 0..count { stitched.add([size - 5, size - 4], (a, b) => a == b) }
   check(
-    stitched.items.size == size and stitched.seams.all(seam => seam == :stale(5)),
+    stitched.items().size == size and stitched.seams.all(seam => seam == :stale(5)),
     name,
     started,
   )
@@ -94,7 +102,7 @@ fn take_behind_polls(name: Str) {
   check(
     next == 4_999_995
       and stitched.taken == next
-      and stitched.items == List.filled_by(50, i => 4_999_995 + i)
+      and stitched.items().list() == List.filled_by(50, i => 4_999_995 + i)
       and stitched.positions.last() == 4_999_995
       and stitched.seams.all(seam => seam == :joined(45)),
     name,
@@ -114,7 +122,7 @@ fn take_everything(name: Str, count: Size) {
     store(stitched.take_oldest(Int.max_value()), edit next)
   }
 
-  check(stitched.items == [next] and next == 5 * (count - 2) + 49, name, started)
+  check(stitched.items().list() == [next] and next == 5 * (count - 2) + 49, name, started)
 }
 
 // Once part of a long lead has been taken, a seam mustn't copy it or what's left of the list.
@@ -158,7 +166,7 @@ fn take_in_pages(name: Str, polls: Size, page_size: Size) {
     store(page, edit next)
   }
 
-  check_in_time(next == total and stitched.items.is_empty(), name, started)
+  check_in_time(next == total and stitched.items().is_empty(), name, started)
 }
 
 // The list never gets shorter, so every take leaves 15 million items.
@@ -169,7 +177,7 @@ fn take_behind_backlog(name: Str) {
   add_polls(edit stitched, 3_000_000, 4_000_000, 5, edit next)
   check_in_time(
     next == 5_000_000
-      and stitched.items == List.filled_by(15_000_045, i => 5_000_000 + i)
+      and stitched.items().list() == List.filled_by(15_000_045, i => 5_000_000 + i)
       and stitched.positions.last() == 19_999_995,
     name,
     started,

@@ -66,7 +66,7 @@ fn stitch_polls(
 // Returns the id of each entry in the list, without its repeats.
 fn listed_ids(stitched: Stitched<Entry>) -> List<Int> {
   var ids = List<Int>()
-  for entry in stitched.items {
+  for entry in stitched.items() {
     if entry != garbled { ids.push_unique(entry.id) }
   }
 
@@ -82,7 +82,7 @@ test "distinct entries that are polled often enough come back once each" (seed: 
   head = List.filled(options.ignored_head, garbled)
   tail = List.filled(options.ignored_tail, garbled)
   entries = captured_ids(polls, options).map(id => Entry { id, value: id })
-  expect stitched.items == head + entries + tail
+  expect stitched.items().list() == head + entries + tail
   expect stitched.positions.map(position => Int(position)) == polls.map(poll => poll.start)
   expect stitched.seams.all(seam => seam is :joined(_))
 }

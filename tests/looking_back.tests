@@ -57,7 +57,7 @@ test "distinct entries come back once each, despite stale, short and empty polls
 
   stitched = stitch_polls(polls, options)
   end = polls.map(poll => poll.end).max() else panic("there are no polls")
-  expect stitched.items == List.filled_by(end, id => {
+  expect stitched.items().list() == List.filled_by(end, id => {
     if options.ignored_head <= id < end - options.ignored_tail { id } else { garbled }
   })
 
@@ -79,7 +79,7 @@ test "the same polls leave false gaps and repeats with no look-back" {
   var rng = random.new(1)
   stitched = stitch_polls(faulty_polls(edit rng, 100), Options { min_overlap: 3 })
   expect stitched.seams.has(:possible_gap)
-  expect stitched.items.size > Set.of(stitched.items).size
+  expect stitched.items().size > Set.of(stitched.items().list()).size
 }
 
 test "a seam never compares an item that's further back than the look-back or the lead" {
@@ -91,5 +91,5 @@ test "a seam never compares an item that's further back than the look-back or th
     })
   }
 
-  expect stitched.items.size == 1002
+  expect stitched.items().size == 1002
 }

@@ -179,17 +179,17 @@ fn expect_agreement(letters: [List<Int>], options: Options, matching: Matching =
   expected = plain_join(batches, options, matching)
   expect stitched.seams == expected.seams
   expect stitched.positions.map(position => Int(position)) == expected.positions
-  expect stitched.items == expected.items
+  expect stitched.items().list() == expected.items
 
   var added = Stitched<Item>.new(options)
   for batch in batches { added.add(batch, (a, b) => matches(matching, a, b)) }
-  expect added.items == stitched.items
+  expect added.items().list() == stitched.items().list()
   expect added.positions == stitched.positions and added.seams == stitched.seams
 
   for i in 1..batches.size {
     if is_set_aside(stitched.seams[i - 1], batches[i], options) {
       rest = stitch.join(left_out(batches, i), options, (a, b) => matches(matching, a, b))
-      expect rest.items == stitched.items
+      expect rest.items().list() == stitched.items().list()
       expect rest.positions == left_out(stitched.positions, i)
       expect rest.seams == left_out(stitched.seams, i - 1)
     }
@@ -338,7 +338,7 @@ fn expect_agreement_while_taking(
     }
 
     expect stitched.taken == stored.size
-    expect stored + stitched.items == expected.items
+    expect stored + stitched.items().list() == expected.items
     expect stitched.seams == expected.seams
     expect stitched.positions.map(position => Int(position)) == expected.positions
   }

@@ -53,7 +53,7 @@ test "distinct entries that are polled often enough come back exactly" (seed: In
   feed = List.filled_by(feed_size(starts), i => i)
 
   stitched = stitch_polls(feed, starts)
-  expect stitched.items == [garbled] + feed[1..feed.size - 2] + [garbled, garbled]
+  expect stitched.items().list() == [garbled] + feed[1..feed.size - 2] + [garbled, garbled]
   expect stitched.positions.map(position => Int(position)) == starts
   expect stitched.seams.all(seam => seam is :joined(_))
 }
@@ -69,7 +69,7 @@ test "a possible gap is marked exactly where a poll came too late" (seed: Int) {
   }
 
   captured = starts.flat_map(start => copy feed[start + 1..start + window - 2])
-  expect Set.of(stitched.items) == Set.of(captured + [garbled])
+  expect Set.of(stitched.items().list()) == Set.of(captured + [garbled])
 }
 
 test "in a repetitive feed, the true overlap is reported and no entry goes missing" (seed: Int) {
@@ -87,5 +87,5 @@ test "in a repetitive feed, the true overlap is reported and no entry goes missi
     }
   }
 
-  expect appear_in_order(feed[1..feed.size - 2], stitched.items)
+  expect appear_in_order(feed[1..feed.size - 2], stitched.items().list())
 }
