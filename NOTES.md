@@ -18,7 +18,9 @@ These hold at any look-back. A seam lies between a batch and its lead, which is 
 10. A seam's time doesn't grow with the list's length.
 11. No item comes out twice, and they come out in the list's order.
 12. Taking never changes a position or verdict that I already have. Positions count from the first item ever listed, so a place in what's left is a position less the number taken.
-13. If I never take, every answer is as it was before taking was added.
+13. If I never take, every answer is as it was before taking was added, and I'm no slower.
+14. Taking costs time in proportion to the items taken, whatever counts I use. Averaged over a run, a take's time doesn't grow with the number left, however I mix adding and taking.
+15. I can get the list's size, any item by its place, and all of it in order, without the cost of a copy.
 
 ## Rules that the owner decided
 README.md gives what each one costs.

@@ -59,6 +59,7 @@ Where batches overlap, an ignored edge gives way to the neighbor's item at that 
 | Its size | `stitched.items().size`, or `is_empty()` |
 | An item by its place, from 0 | `stitched.items().get(place)`, or `last()`. Each returns none if there's no such item. |
 | All of it, in order | `for item in stitched.items()`, or `for place, item in stitched.items()`. It's an iterator, so it has `map`, `any` and the like too. |
+| All of it as a slice | `stitched.items().as_slice()`. It's always there if you've never taken, and may be none once you have. A tight loop is faster over this. |
 | A copy, as a List | `stitched.items().list()` |
 
 Only `list()` copies items, and the size and `get` take the same time however long the list is.
@@ -119,7 +120,6 @@ You can take at any time, whether you began with `join` or with `add`. It change
 - **The list's ignored tail stays for as long as a later batch could replace it,** so you can get fewer items than the list has. With no `ignored_tail`, you can take them all. (`taken` also stops at 2^56 - 2^48, so that positions fit in a Size.)
 - **The memory of taken items is freed or used again,** apart from private copies of the lead and of what the look-back reaches. So with a look-back that's longer than the list, everything since the last possible gap is kept.
 - **`positions` and `seams` keep growing,** by about 32 bytes a batch. Three million polls of 50 numbers, five new in each, use 97 MB if you take as you go, and 216 MB if you don't. An ambiguous verdict also keeps its list of overlaps, so polls of 50 equal entries cost about 450 bytes each, or 1,400 with a look-back of 150.
-- **A take moves the items that are left.** That took 6 ms with 15 million numbers left, so take a large backlog in a few large counts, and not in many small ones.
 
 ### With a tolerance
 Overlaps with the lead are found between the two batches as you gave them. But the list keeps the first copy of each item, and later readings can drift too far from that to pass your test. If the shortest overlap doesn't fit the list's copies, no overlap is used, and the list repeats the items that the batches share. The seam is then a possible gap if that was its only overlap. If it has several, it's ambiguous and lists them all, as usual.
@@ -136,7 +136,7 @@ A seam costs one to three comparisons for each item, if items seldom repeat: 200
 
 A look-back adds about one comparison to a seam for each item that it reaches, however long the list is: 300,000 polls of 50 took 0.06 s with a look-back of 200. In long runs of repeats, it adds up to the look-back times the batch size.
 
-A take's time grows with the items that are left, and with the lead and the look-back. A million polls of 50, each followed by a take of 5, took 0.1 s.
+Averaged over a run, a take's time is in proportion to the items that it returns, however many are left. Once after each poll, a take may also copy the lead and what the look-back reaches. Taking 15 million numbers by the thousand took 0.03 s, and a million polls of 50, each followed by a take of 5, took 0.1 s.
 
 ## What's proved
 These rules are proved for any options, on Ints and on Texts, with any equality test at all. They hold after `join` and after every `add`, as long as you pass the same test each time. If you take items, "the list" means those that you took, followed by those that are left.

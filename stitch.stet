@@ -6,6 +6,7 @@ must not panic
 
 part proofs/stitch
 
+import ./backlog { Backlog }
 import ./items
 import ./overlap { find_overlaps, matches_from_end, overlaps_by }
 
@@ -68,32 +69,35 @@ Seam is Shown {
 // `items()` until it's taken, and `seams[i]` lies between batch i + 1 and its lead.
 pub type Stitched<T: Owned> {
   options: Options,
-  // The next batch's lead, as it was given. It ends where `list` does, which may have older
+  // The next batch's lead, as it was given. It ends where the list does, which may have older
   // copies.
   lead: List<T>,
-  // Where the latest run starts in `list`, or 0 if its start was taken. A run is a stretch of the
-  // list that has no possible gap in it.
+  // Where the latest run starts in `newer`, or 0 if it starts before that. A run is a stretch of
+  // the list that has no possible gap in it.
   run_start: Size,
-  // A copy of the latest run's end, while the next seam can reach items that were taken. Seams are
-  // then judged by this, and not by `list`. Otherwise it's empty.
+  // A copy of the latest run's end, while the next seam can reach further back than `newer`. Seams
+  // are then judged by this. Otherwise it's empty.
   run_copy: List<T> = [],
   // Room to list a seam's overlaps in, so that only an ambiguous seam has to allocate any.
   overlaps: List<Size> = [],
-  list: List<T>,
+  // The list is the backlog, which takes come from, and then the newer items, which batches are
+  // added to. One Deque would serve for both, but it makes adding slower.
+  backlog: Backlog<T>,
+  newer: List<T>,
   // How many items have been taken off the front of the list in all.
   pub readonly taken: Size = 0,
   pub readonly positions: List<Size>,
   pub readonly seams: List<Seam>,
 }
-  where taken <= max_taken
+  where taken + backlog.size() <= max_taken
     and if run_copy.is_empty() {
-      run_start + lead.size <= list.size
+      run_start + lead.size <= newer.size
     } else {
       // The copy holds the lead and fits in all that was listed, and a tail that can still be
-      // replaced hasn't been taken.
+      // replaced is among the newer items.
       run_start == 0
-        and lead.size <= run_copy.size <= taken + list.size
-        and (options.ignored_tail <= list.size or not can_be_continued(run_copy.size, options))
+        and lead.size <= run_copy.size <= taken + backlog.size() + newer.size
+        and (options.ignored_tail <= newer.size or not can_be_continued(run_copy.size, options))
     }
   claim @seams.size == max(@positions.size - 1, 0)
   claim if @positions.is_empty() { @listed().is_empty() }
@@ -134,7 +138,15 @@ pub fn join<T: Owned + Copy>(
 pub fn Stitched.new(options: Options) -> Stitched<T> {
   claim result.options == options and result.positions.is_empty()
 
-  Stitched { options, lead: [], run_start: 0, list: [], positions: [], seams: [] }
+  Stitched {
+    options,
+    lead: [],
+    run_start: 0,
+    backlog: Backlog.of([]),
+    newer: [],
+    positions: [],
+    seams: [],
+  }
 }
 
 // Adds the next batch, with its position and, unless it's the first, the verdict on its seam. If
@@ -154,14 +166,14 @@ pub fn Stitched.add<T: Owned + Copy>(edit self, take batch: List<T>, same: pure 
 
   lead = replace(edit @lead, [])
   if @add_after(lead, batch, same) { @lead = batch } else { @lead = lead }
-  if not @run_copy.is_empty() and @reach() <= @list.size { @run_copy = [] }
+  if not @run_copy.is_empty() and @reach() <= @newer.size { @run_copy = [] }
 }
 
 // Returns the items that haven't been taken, without copying them.
 pub fn Stitched.items(self) -> Items<T> {
   claim identical(result.in_order(), @listed())
 
-  Items.of(@list)
+  Items.of(@backlog, @newer)
 }
 
 // Takes up to `count` of the oldest items out of the list, and returns them in order. It only stops
@@ -181,21 +193,39 @@ pub fn Stitched.take_oldest<T: Owned + Copy>(edit self, count: Count) -> List<T>
     if (old self).is_rest_of(whole) { @is_rest_of(whole) }
   }
 
+  var oldest = @take_from_backlog(count)
+  if oldest.size < count {
+    @refill_backlog()
+    oldest.append(@take_from_backlog(count - oldest.size))
+  }
+
+  oldest
+}
+
+// Takes up to `count` items, and stops short at the backlog's end.
+fn Stitched.take_from_backlog(edit self, count: Count) -> List<T> {
+  oldest = @backlog.take_oldest(min(count, @backlog.size()))
+  @taken += oldest.size
+  oldest
+}
+
+// Makes a new backlog of all the newer items that no batch can replace.
+fn Stitched.refill_backlog<T: Owned + Copy>(edit self) {
+  require @backlog.size() == 0
+
   unsettled = if can_be_continued(@run_size(), @options) { @options.ignored_tail } else { 0 }
-  size = min(min(count, @list.size - unsettled), max_taken - @taken)
+  size = min(@newer.size - unsettled, max_taken - @taken)
 
   reach = @reach()
   if not @run_copy.is_empty() {
     remove_first(edit @run_copy, @run_copy.size - reach)
-  } else if reach > @list.size - size {
-    @run_copy.extend(@list.last_items(reach))
+  } else if reach > @newer.size - size {
+    @run_copy.extend(@newer.last_items(reach))
   }
 
-  oldest = copy @list[..size]
   @run_start = max(@run_start - size, 0)
-  remove_first(edit @list, size)
-  @taken += size
-  oldest
+  rest = @newer.split_off(size)
+  @backlog = Backlog.of(replace(edit @newer, rest))
 }
 
 // Removes a list's first items. Later ones use their room again, but if they were most of the list,
@@ -209,12 +239,15 @@ fn remove_first<T>(edit list: List<T>, count: Size) {
   if count > list.size { list.shrink_to_fit() }
 }
 
-// Returns how much of the latest run is at hand, in the list or in its copy.
+// Returns the position of the list's end.
+fn Stitched.end(self) -> Size { @taken + @backlog.size() + @newer.size }
+
+// Returns how much of the latest run is at hand, in `newer` or in its copy.
 fn Stitched.run_size(self) -> Size {
   // The guards need this in short.
-  claim result == if @run_copy.is_empty() { @list.size - @run_start } else { @run_copy.size }
+  claim result == if @run_copy.is_empty() { @newer.size - @run_start } else { @run_copy.size }
 
-  if @run_copy.is_empty() { @list.size - @run_start } else { @run_copy.size }
+  if @run_copy.is_empty() { @newer.size - @run_start } else { @run_copy.size }
 }
 
 // Returns how many items at the end of the latest run the next seam can depend on, with the edges.
@@ -243,20 +276,18 @@ inline fn Stitched.add_after<T: Owned + Copy>(
 
   if not @positions.is_empty() {
     list_overlaps(edit @overlaps, lead, batch, @options, same)
-    run = if @run_copy.is_empty() { @list[@run_start..] } else { @run_copy[..] }
+    run = if @run_copy.is_empty() { @newer[@run_start..] } else { @run_copy[..] }
     if @options.look_back > 0 {
       if batch.is_empty() {
         @seams.push(:empty)
-        @positions.push(@taken + @list.size)
+        @positions.push(@end())
         return false
       }
 
       add_longer_overlaps(edit @overlaps, run, lead, batch, @options, same)
       if @overlaps.first() is some(shortest) and shortest > without_edges(batch, @options).size {
         @seams.push(if @overlaps.size > 1 { :ambiguous(@overlaps) } else { :stale(shortest) })
-        @positions.push(
-          @taken + @list.size - @options.ignored_tail - shortest - @options.ignored_head
-        )
+        @positions.push(@end() - @options.ignored_tail - shortest - @options.ignored_head)
         return false
       }
     }
@@ -265,9 +296,9 @@ inline fn Stitched.add_after<T: Owned + Copy>(
     if used > 0 or @overlaps.size > 1 {
       covered = @options.ignored_head + used  // The list already has a place for this many.
       @seams.push(if @overlaps.size > 1 { :ambiguous(@overlaps) } else { :joined(used) })
-      @list.truncate(@list.size - @options.ignored_tail)
-      @positions.push(@taken + @list.size - covered)
-      @list.extend(batch[covered..])
+      @positions.push(@end() - @options.ignored_tail - covered)
+      @newer.truncate(@newer.size - @options.ignored_tail)
+      @newer.extend(batch[covered..])
       if not @run_copy.is_empty() {
         @run_copy.truncate(@run_copy.size - @options.ignored_tail)
         @run_copy.extend(batch[covered..])
@@ -279,10 +310,10 @@ inline fn Stitched.add_after<T: Owned + Copy>(
     @seams.push(:possible_gap)
   }
 
-  @run_start = @list.size
+  @positions.push(@end())
+  @run_start = @newer.size
   @run_copy = []
-  @positions.push(@taken + @list.size)
-  @list.extend(batch)
+  @newer.extend(batch)
   true
 }
 
@@ -429,14 +460,16 @@ pub spec fn Stitched.keeps_guarantees(
 }
 
 // The items that haven't been taken, in order.
-pub spec fn Stitched.listed(self) -> [T] { @list }
+pub spec fn Stitched.listed(self) -> [T] { @backlog.in_order() + @newer }
 
 // Whether nothing has been taken.
-pub spec fn Stitched.is_whole(self) -> Bool { @taken == 0 and @run_copy.is_empty() }
+pub spec fn Stitched.is_whole(self) -> Bool {
+  @taken == 0 and @backlog.size() == 0 and @run_copy.is_empty()
+}
 
 // As much of the latest run as is at hand, with its edges.
 pub spec fn Stitched.run(self) -> [T] {
-  if @run_copy.is_empty() { @listed()[@run_start..] } else { @run_copy[..] }
+  if @run_copy.is_empty() { @newer[@run_start..] } else { @run_copy[..] }
 }
 
 // The overlaps that a verdict reports.

@@ -518,6 +518,20 @@ test "the look-back still reaches items that were taken" {
   expect stitched.seams == [:joined(2), :joined(2), :stale(7), :joined(6)]
 }
 
+test "items that are taken one at a time stop at the tail, and later polls still reach them" {
+  options = Options { ..plain, ignored_tail: 1, look_back: 8 }
+  var stitched = stitch_each_way([[1, 2, 3, 4, 90]], options)
+  for item in 1..=4 { expect stitched.take_oldest(1) == [item] }
+  expect stitched.take_oldest(1).is_empty()
+  expect stitched.items().list() == [90] and stitched.items().size == 1
+
+  stitched.add([2, 3, 91], (a, b) => a == b)
+  stitched.add([3, 4, 5, 92], (a, b) => a == b)
+  expect stitched.seams == [:stale(3), :joined(2)] and stitched.positions == [0, 1, 2]
+  expect stitched.items().list() == [5, 92] and stitched.items().get(0) == 5
+  expect stitched.taken == 4
+}
+
 test "taking doesn't hide one of a seam's overlaps" {
   var stitched = stitch_each_way([[1, 2, 3, 1, 2], [3, 1, 2]], looking_back)
   _ = stitched.take_oldest(each(0..=5))

@@ -1,7 +1,7 @@
 // Compares the package with a plain version that's written from SPEC.md and NOTES.md. That one
 // slides whole batches along each other, and shares no code with the package.
 import random
-import stitch { Options, Seam, Stitched }
+import stitch { Items, Options, Seam, Stitched }
 
 // Only the letter is compared, so the tags show which copy of an item was kept.
 data Item { letter: Int, batch: Int, index: Int }
@@ -312,6 +312,20 @@ fn settled_count(batches: [List<Item>], answer: Answer, options: Options) -> Int
   answer.items.size - if can_be_continued { options.ignored_tail } else { 0 }
 }
 
+fn expect_every_reading(items: Items<Item>, expected: [Item]) {
+  expect items.size == expected.size and items.last() == expected.last()
+  for place in -1..=expected.size { expect items.get(place) == expected.get(place) }
+  if items.as_slice() is some(all) { expect all == expected }
+
+  var unread = items
+  for place, item in expected {
+    expect unread.list() == expected[place..]
+    expect unread.next() == item
+  }
+
+  expect unread.next() is none
+}
+
 // Joins the first few batches and adds the rest. Once it has i batches, it takes each of counts[i].
 // The plain version never takes, so its list has to be what came out and then what's left.
 fn expect_agreement_while_taking(
@@ -339,6 +353,8 @@ fn expect_agreement_while_taking(
 
     expect stitched.taken == stored.size
     expect stored + stitched.items().list() == expected.items
+    expect_every_reading(stitched.items(), expected.items[stored.size..])
+    if stored.is_empty() { expect stitched.items().as_slice() is not none }
     expect stitched.seams == expected.seams
     expect stitched.positions.map(position => Int(position)) == expected.positions
   }

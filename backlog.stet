@@ -1,0 +1,50 @@
+// A queue that's filled all at once, and then gives up its items from the oldest.
+
+// A list can only drop its last slot cheaply. So each item that's taken has the last one moved into
+// its slot, and once half have gone the rest are in reverse order, ready to come off the end.
+pub type Backlog<T: Owned> {
+  slots: List<T>,
+  // How many slots at the front hold items that were moved there. Those are the newest, reversed.
+  turned: Size,
+} where turned <= slots.size
+
+// Takes over a list's memory, so its time doesn't depend on the list's length.
+pub fn Backlog.of(take items: List<T>) -> Backlog<T> {
+  claim result.size() == old items.size
+  claim identical(result.in_order(), old items[..])
+
+  Backlog { slots: items, turned: 0 }
+}
+
+pub fn Backlog.size(self) -> Size { @slots.size }
+
+// Returns the item at this place, where the oldest is at 0.
+pub fn Backlog.at(self, place: Size) -> read T {
+  require place < @size()
+
+  claim identical(result, @in_order()[place])
+
+  @slots[if place < @size() - @turned { @turned + place } else { @size() - 1 - place }]
+}
+
+// Removes the oldest items and returns them. They're moved, so the backlog keeps nothing they own.
+pub fn Backlog.take_oldest(edit self, count: Size) -> List<T> {
+  require count <= @size()
+
+  claim @size() == (old self).size() - count and result.size == count
+  claim identical(result + @in_order(), (old self).in_order())
+
+  if count == @size() and @turned == 0 { return @slots.take() }
+
+  var oldest = List<T>()
+  oldest.reserve_exact(count)
+  for _ in 0..count {
+    oldest.push(@slots.swap_remove(min(@turned, @slots.size - 1)))
+    @turned = min(@turned + 1, @slots.size)
+  }
+
+  if count > @size() { @slots.shrink_to_fit() }
+  oldest
+}
+
+pub spec fn Backlog.in_order(self) -> [T] { @slots[@turned..] + @slots[..@turned].reversed() }
