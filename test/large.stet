@@ -1,5 +1,7 @@
 // Stitches far more than a poll usually holds, in a built program.
+import runtime
 import stitch { Options, Stitched }
+import tasks
 
 fn check(is_right: Bool, name: Str, started: MonotonicTime) {
   if not is_right { panic("wrong answer for {name}") }
@@ -184,6 +186,32 @@ fn take_behind_backlog(name: Str) {
   )
 }
 
+// Only a task that has a memory limit gets an exact count.
+fn memory_left() -> Int {
+  runtime.read(:memory_left) else panic("memory isn't counted")
+}
+
+// Takes all but 10,000 of a backlog's numbers, and goes on polling. Their memory has to be freed.
+fn free_in_pages(name: Str) {
+  started = Clock.monotonic()
+  is_right = tasks.isolated(limits: tasks.Limits { memory: 1 << 30 }, () => {
+    var stitched = backlog(3_000_000), next = 0
+    at_first = memory_left()
+    for _ in 0..1499 { store(stitched.take_oldest(10_000), edit next) }
+    store(stitched.take_oldest(45), edit next)
+    if memory_left() - at_first < 8 * next { panic("the taken items' memory wasn't freed") }
+    if stitched.items().list() != List.filled_by(10_000, i => 14_990_045 + i) { return false }
+
+    // Each poll may cost its position and its verdict.
+    after_pages = memory_left()
+    add_polls(edit stitched, 3_000_000, 4_000_000, 5, edit next)
+    if after_pages - memory_left() > 33_000_000 { panic("the later polls kept too much memory") }
+    stitched.items().list() == List.filled_by(10_000, i => 19_990_045 + i)
+  })
+
+  check_in_time(is_right, name, started)
+}
+
 // Stands in for a caller's store, which has to get each number from 0 in turn.
 fn store(numbers: [Int], edit next: Int) {
   for number in numbers {
@@ -206,4 +234,5 @@ fn main() {
   take_in_pages("a backlog of 3,000,000 polls, in pages of 1,000", 3_000_000, 1000)
   take_in_pages("a backlog of 100,000 polls, one item at a time", 100_000, 1)
   take_behind_backlog("1,000,000 polls after a backlog of 3,000,000, taking 5 after each")
+  free_in_pages("4,000,000 polls, taking all but 10,000 items in pages")
 }
