@@ -21,6 +21,7 @@ These hold at any look-back. A seam lies between a batch and its lead, which is 
 13. If I never take, every answer is as it was before taking was added, and I'm no slower.
 14. Taking costs time in proportion to the items taken, whatever counts I use. Averaged over a run, a take's time doesn't grow with the number left, however I mix adding and taking.
 15. I can get the list's size, any item by its place, and all of it in order, without the cost of a copy.
+16. The memory of taken items is freed or used again, whatever counts I use. What's kept for items stays within a small multiple of what's needed for those left, the lead and the look-back, even for items that own memory.
 
 ## Rules that the owner decided
 README.md gives what each one costs.
@@ -33,6 +34,8 @@ README.md gives what each one costs.
 - A longer overlap is one that's more than the lead's count of reliable items or the batch's, and no more than the look-back. It's judged by the list's copies, and never reaches past the list's first reliable item or across a possible gap.
 - The look-back reaches across an ambiguous seam, even one where no overlap was used. The repeats there can hide a true longer overlap, and a chance match further back then drops new entries. That's an accepted limit, so rule 5 covers a longer overlap only if it matches the list.
 - A batch is set aside if its verdict is empty, or if the overlap used is more than its count of reliable items. It adds nothing and replaces nothing, not even an ignored tail.
+- An ambiguous verdict keeps all of its overlaps for good.
+- One large take may briefly need the items' memory twice.
 
 ## Other rules
 - Taking changes no later answer either, as rules 2 and 5 need. So the package keeps its own copy of any taken items that the next seam can reach, and frees those as later polls move on.

@@ -118,8 +118,8 @@ You can take at any time, whether you began with `join` or with `add`. It change
 
 - **Positions count from the first item ever listed.** A place in `items()` is a position less `taken`. That's negative for an item that you've taken, and even a new batch can start at one.
 - **The list's ignored tail stays for as long as a later batch could replace it,** so you can get fewer items than the list has. With no `ignored_tail`, you can take them all. (`taken` also stops at 2^56 - 2^48, so that positions fit in a Size.)
-- **The memory of taken items is freed or used again,** apart from private copies of the lead and of what the look-back reaches. So with a look-back that's longer than the list, everything since the last possible gap is kept.
-- **`positions` and `seams` keep growing,** by about 32 bytes a batch. Three million polls of 50 numbers, five new in each, use 97 MB if you take as you go, and 216 MB if you don't. An ambiguous verdict also keeps its list of overlaps, so polls of 50 equal entries cost about 450 bytes each, or 1,400 with a look-back of 150.
+- **The memory of taken items is freed or used again, whatever counts you use.** What's kept for items stays within six times what's needed for those left, the lead and the look-back, and a taken item's own memory, such as a text's, goes with it. The lead and what the look-back reaches are kept as private copies. So with a look-back that's longer than the list, everything since the last possible gap is kept.
+- **`positions` and `seams` keep growing,** by about 32 bytes a batch. Three million polls of 50 numbers, five new in each, use 97 MB if you take as you go, and 216 MB if you don't.
 
 ### With a tolerance
 Overlaps with the lead are found between the two batches as you gave them. But the list keeps the first copy of each item, and later readings can drift too far from that to pass your test. If the shortest overlap doesn't fit the list's copies, no overlap is used, and the list repeats the items that the batches share. The seam is then a possible gap if that was its only overlap. If it has several, it's ambiguous and lists them all, as usual.
@@ -130,6 +130,8 @@ Overlaps with the lead are found between the two batches as you gave them. But t
 - **Ignored edges are kept beside a possible gap and at the list's two ends.** So the list can hold unreliable items there, such as a half-written line, and nothing in the list marks them.
 - **A lone overlap that doesn't fit the list's copies is a possible gap.** So the verdict doesn't tell drift from a real gap, and the shared items repeat. With a minimum of 1 and numbers the same if within 1, one entry read as [10], [11] and [12] gives [10, 12], with a possible gap before the 12.
 - **A very short poll isn't skipped over, and with no look-back nor is an empty one.** A batch with fewer reliable items than the minimum has a possible gap on each side, and its neighbors' shared items appear twice. With no look-back, [1, 2, 3], [] and [2, 3, 4] give [1, 2, 3, 2, 3, 4], though nothing was missed.
+- **An ambiguous verdict keeps all of its overlaps for good.** Taking doesn't free them, so polls of 50 equal entries cost about 450 bytes each, or 1,400 with a look-back of 150.
+- **One large take may briefly need the items' memory twice.** Taking nearly all of 15 million numbers at once raised the peak from 216 MB to 333 MB. In pages of 10,000 it was 255 MB, since a third of them are moved to free the rest.
 
 ## Speed
 A seam costs one to three comparisons for each item, if items seldom repeat: 200,000 batches of 50 took 0.06 s. Long runs of repeats cost up to half the square of the batch size, since each overlap is tested and none is inferred. Two batches of 20,000 equal numbers took 0.1 s, and two of 200,000 took 14 s.

@@ -6,6 +6,8 @@ pub type Backlog<T: Owned> {
   slots: List<T>,
   // How many slots at the front hold items that were moved there. Those are the newest, reversed.
   turned: Size,
+  // How many items there were when `slots` last got its memory.
+  room: Size,
 } where turned <= slots.size
 
 // Takes over a list's memory, so its time doesn't depend on the list's length.
@@ -13,7 +15,7 @@ pub fn Backlog.of(take items: List<T>) -> Backlog<T> {
   claim result.size() == old items.size
   claim identical(result.in_order(), old items[..])
 
-  Backlog { slots: items, turned: 0 }
+  Backlog { room: items.size, slots: items, turned: 0 }
 }
 
 pub fn Backlog.size(self) -> Size { @slots.size }
@@ -43,7 +45,12 @@ pub fn Backlog.take_oldest(edit self, count: Size) -> List<T> {
     @turned = min(@turned + 1, @slots.size)
   }
 
-  if count > @size() { @slots.shrink_to_fit() }
+  // Shrinking moves the items that are left, so it waits until twice as many have been taken.
+  if @size() <= @room / 3 {
+    @slots.shrink_to_fit()
+    @room = @size()
+  }
+
   oldest
 }
 

@@ -164,9 +164,24 @@ pub fn Stitched.add<T: Owned + Copy>(edit self, take batch: List<T>, same: pure 
     one_more_batch(old self, self, earlier + [old batch], old @lead, @options, same)
   }
 
+  copy_size = @run_copy.size
   lead = replace(edit @lead, [])
   if @add_after(lead, batch, same) { @lead = batch } else { @lead = lead }
-  if not @run_copy.is_empty() and @reach() <= @newer.size { @run_copy = [] }
+  if not @run_copy.is_empty() { @trim_run_copy(copy_size) }
+}
+
+// Drops all of the run's copy that the next seam doesn't need. If the copy ends up smaller than it
+// was before this batch, its spare room is freed too.
+fn Stitched.trim_run_copy(edit self, size_before: Size) {
+  require not @run_copy.is_empty()
+
+  reach = @reach()
+  if reach <= @newer.size {
+    @run_copy = []
+  } else {
+    @run_copy.remove_range(0, @run_copy.size - reach)
+    if reach < size_before { @run_copy.shrink_to_fit() }
+  }
 }
 
 // Returns the items that haven't been taken, without copying them.
@@ -215,28 +230,16 @@ fn Stitched.refill_backlog<T: Owned + Copy>(edit self) {
 
   unsettled = if can_be_continued(@run_size(), @options) { @options.ignored_tail } else { 0 }
   size = min(@newer.size - unsettled, max_taken - @taken)
+  if size == 0 { return }
 
   reach = @reach()
-  if not @run_copy.is_empty() {
-    remove_first(edit @run_copy, @run_copy.size - reach)
-  } else if reach > @newer.size - size {
+  if @run_copy.is_empty() and reach > @newer.size - size {
     @run_copy.extend(@newer.last_items(reach))
   }
 
   @run_start = max(@run_start - size, 0)
   rest = @newer.split_off(size)
   @backlog = Backlog.of(replace(edit @newer, rest))
-}
-
-// Removes a list's first items. Later ones use their room again, but if they were most of the list,
-// as a backlog is, that may never happen, so it's freed.
-fn remove_first<T>(edit list: List<T>, count: Size) {
-  require count <= list.size
-
-  claim list.size == old list.size - count
-
-  list.remove_range(0, count)
-  if count > list.size { list.shrink_to_fit() }
 }
 
 // Returns the position of the list's end.

@@ -554,7 +554,7 @@ test "copies of taken items are only kept while a seam can reach them" {
   for start in 0..100 {
     stitched.add([start, start + 1, start + 2], (a, b) => a == b)
     if start < 50 { _ = stitched.take_oldest(9) }
-    expect stitched.run_copy.size <= max(look_back, 3) * if start < 50 { 1 } else { 2 }
+    expect stitched.run_copy.size <= max(look_back, 3)
   }
 
   expect stitched.run_copy.is_empty()

@@ -113,7 +113,9 @@ fn expect_small_memory<T: Owned + Copy + Equal>(
       end = stitched.taken + stitched.items().size
       sizes = [stitched.items().size, lead_size, min(options.look_back + 2, end)]
       needed = sizes.sum(size => totals[end] - totals[end - size])
-      allowed = 6 * needed + 64 * stitched.positions.size + 1000
+
+      // In a test, a position and a verdict take 40 bytes, in lists that may be only half full.
+      allowed = 6 * needed + 80 * stitched.positions.size + 1000
       over = max(over, at_first - memory_left() - allowed)
     }
 
