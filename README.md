@@ -162,6 +162,7 @@ These rules are proved for any options, on Ints and on Texts, with any equality 
 - `join`, `add` and `take_oldest` always return and never panic, if your test does likewise. But a number that's out of range panics where you give it: a `min_overlap` below 1, or a negative edge, look-back or count.
 
 **These are proved on Ints only:**
+- `items()` gives just the items that are left, in order, whether by `size` and `get`, a `for`, `as_slice` or `list`. Of those, only `list` allocates memory.
 - A batch that `add` sets aside changes nothing, under any test: the list, and every other batch's position and verdict, are just as if you'd left it out. For `join`, that's only tested.
 - With no look-back, nothing is set aside, and a batch's only overlaps are those with the batch before.
 - If a batch's true overlap is one of its seam's trusted overlaps, or the seam is a possible gap, then each of its new reliable entries is in the list, in order. That holds under any test.
@@ -181,6 +182,8 @@ These rules are proved for any options, on Ints and on Texts, with any equality 
 - That with a look-back, such a feed comes back with no repeats and no possible gap despite stale, short and empty polls, and that each has its true position.
 - That a joined seam is in its true place when polls come often enough and readings drift within a tolerance.
 - That a take leaves an ignored tail only if a later batch could replace it, and that copies of taken items are dropped once no seam can reach them.
+- That takes cost time in proportion to the items taken, and that the memory kept stays within its bound, on drawn mixes of adding and taking (tests/costs.tests).
+- `is_empty` and `last`, and that `as_slice` is always there if you've never taken.
 - The rules above, on bytes and records.
 - That your test is never given an ignored edge.
 - That the package installs into a new project, and that the examples above then run as shown (test/install.sh).

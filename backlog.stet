@@ -36,6 +36,7 @@ pub fn Backlog.take_oldest(edit self, count: Size) -> List<T> {
   claim @size() == (old self).size() - count and result.size == count
   claim identical(result + @in_order(), (old self).in_order())
 
+  // All of them are wanted and they're still in order, so none has to move.
   if count == @size() and @turned == 0 { return @slots.take() }
 
   var oldest = List<T>()

@@ -20,7 +20,7 @@ pub fn Items.is_empty(self) -> Bool { @size == 0 }
 
 // Returns the item at this place, where the oldest is at 0, or none if there's no such place.
 pub fn Items.get(self, place: Int) -> read T? {
-  claim @size == @in_order().size
+  claim never allocates
   claim (result is not none) == (0 <= place < @size)
   claim if result is some(item) { identical(item, @in_order()[place]) }
 
@@ -33,6 +33,7 @@ pub fn Items.last(self) -> read T? { @get(@size - 1) }
 
 // Lends them all as one slice, if they lie side by side, as they always do before the first take.
 pub fn Items.as_slice(self) -> [T]? {
+  claim never allocates
   claim if result is some(all) { identical(all, @in_order()) }
 
   if @size <= @newer.size { @newer.last_items(@size) } else { none }
@@ -54,6 +55,10 @@ pub fn Items.list<T: Owned + Copy>(self) -> List<T> {
 
 pub Items<T> is Iterator {
   fn next(edit self) -> read T? {
+    claim never allocates
+    claim (result is not none) == (old @size > 0) and @size == max(old @size - 1, 0)
+    claim if result is some(item) { identical([item] + @in_order(), (old self).in_order()) }
+
     before = self
     if @size > 0 { @size -= 1 }
     before.get(0)
@@ -61,6 +66,8 @@ pub Items<T> is Iterator {
 }
 
 pub spec fn Items.in_order(self) -> [T] {
+  claim result.size == @size
+
   all = @backlog.in_order() + @newer
   all[all.size - @size..]
 }

@@ -25,19 +25,31 @@ pub fn poll_by_any_test(
   claim result.is_stitching_of(batches, options, (a, b) => matching.has((a, b)))
 
   var stitched = Stitched<Int>.new(options)
-  for done, batch in batches {
+  for done in 0..batches.size {
     invariant stitched.is_stitching_of(batches[..done], options, (a, b) => matching.has((a, b)))
 
-    stitched.add(batch, (a, b) => matching.has((a, b)))
-    prove stitched.is_stitching_of(
-      batches[..done] + [batch],
-      options,
-      (a, b) => matching.has((a, b)),
-    )
-    prove identical(batches[..done] + [batch], batches[..done + 1])
+    add_next(edit stitched, batches[..done + 1], options, (a, b) => matching.has((a, b)))
   }
 
   stitched
+}
+
+// Adds the last of these batches to a stitching of the others.
+fn add_next<T: Owned + Copy>(
+  edit stitched: Stitched<T>,
+  batches: [List<T>],
+  options: Options,
+  same: pure fn(T, T) -> Bool,
+) {
+  require batches.size > 0
+  proved require stitched.is_stitching_of(batches[..batches.size - 1], options, same)
+
+  claim stitched.is_stitching_of(batches, options, same)
+
+  last = batches.size - 1
+  stitched.add(batches[last], same)
+  prove stitched.is_stitching_of(batches[..last] + [batches[last]], options, same)
+  prove identical(batches[..last] + [batches[last]], batches)
 }
 
 // Texts are proved here too, so that their proof doesn't depend on what the demo happens to call.

@@ -186,6 +186,7 @@ fn Stitched.trim_run_copy(edit self, size_before: Size) {
 
 // Returns the items that haven't been taken, without copying them.
 pub fn Stitched.items(self) -> Items<T> {
+  claim never allocates
   claim identical(result.in_order(), @listed())
 
   Items.of(@backlog, @newer)
@@ -219,6 +220,9 @@ pub fn Stitched.take_oldest<T: Owned + Copy>(edit self, count: Count) -> List<T>
 
 // Takes up to `count` items, and stops short at the backlog's end.
 fn Stitched.take_from_backlog(edit self, count: Count) -> List<T> {
+  // The guards need this in short.
+  claim result.size == count or @backlog.size() == 0
+
   oldest = @backlog.take_oldest(min(count, @backlog.size()))
   @taken += oldest.size
   oldest
@@ -241,9 +245,6 @@ fn Stitched.refill_backlog<T: Owned + Copy>(edit self) {
   rest = @newer.split_off(size)
   @backlog = Backlog.of(replace(edit @newer, rest))
 }
-
-// Returns the position of the list's end.
-fn Stitched.end(self) -> Size { @taken + @backlog.size() + @newer.size }
 
 // Returns how much of the latest run is at hand, in `newer` or in its copy.
 fn Stitched.run_size(self) -> Size {
@@ -277,20 +278,21 @@ inline fn Stitched.add_after<T: Owned + Copy>(
   // The claims above say this too, but `stet add` needs it in short, to prove the callers' guards.
   claim (if result { batch.size } else { lead.size }) <= @run_size()
 
+  end = @taken + @backlog.size() + @newer.size
   if not @positions.is_empty() {
     list_overlaps(edit @overlaps, lead, batch, @options, same)
     run = if @run_copy.is_empty() { @newer[@run_start..] } else { @run_copy[..] }
     if @options.look_back > 0 {
       if batch.is_empty() {
         @seams.push(:empty)
-        @positions.push(@end())
+        @positions.push(end)
         return false
       }
 
       add_longer_overlaps(edit @overlaps, run, lead, batch, @options, same)
       if @overlaps.first() is some(shortest) and shortest > without_edges(batch, @options).size {
         @seams.push(if @overlaps.size > 1 { :ambiguous(@overlaps) } else { :stale(shortest) })
-        @positions.push(@end() - @options.ignored_tail - shortest - @options.ignored_head)
+        @positions.push(end - @options.ignored_tail - shortest - @options.ignored_head)
         return false
       }
     }
@@ -299,7 +301,7 @@ inline fn Stitched.add_after<T: Owned + Copy>(
     if used > 0 or @overlaps.size > 1 {
       covered = @options.ignored_head + used  // The list already has a place for this many.
       @seams.push(if @overlaps.size > 1 { :ambiguous(@overlaps) } else { :joined(used) })
-      @positions.push(@end() - @options.ignored_tail - covered)
+      @positions.push(end - @options.ignored_tail - covered)
       @newer.truncate(@newer.size - @options.ignored_tail)
       @newer.extend(batch[covered..])
       if not @run_copy.is_empty() {
@@ -313,7 +315,7 @@ inline fn Stitched.add_after<T: Owned + Copy>(
     @seams.push(:possible_gap)
   }
 
-  @positions.push(@end())
+  @positions.push(end)
   @run_start = @newer.size
   @run_copy = []
   @newer.extend(batch)
@@ -661,6 +663,7 @@ pub spec fn Stitched.is_one_batch_after(
 ) -> Bool {
   @options == before.options
     and @taken == before.taken
+    and identical(@backlog, before.backlog)
     and @positions.size == before.positions.size + 1
     and before.positions.is_prefix_of(@positions)
     and before.seams.is_prefix_of(@seams)
@@ -700,19 +703,19 @@ pub spec fn Stitched.follows_its_verdict(
   same: pure fn(T, T) -> Bool,
 ) -> Bool {
   position = @positions.last() else return false
-  place = position - @taken
+  place = position - @taken - @backlog.size()
   if @seams.last() is some(seam) and seam is not :possible_gap {
     used = used_overlap(seam.overlaps(), before.run(), batch, @options, same)
-    kept = before.listed().size - @options.ignored_tail
+    kept = before.newer.size - @options.ignored_tail
     covered = @options.ignored_head + used
     @run_start == before.run_start
-      and place == (if seam is :empty { before.listed().size } else { kept - covered })
+      and place == (if seam is :empty { before.newer.size } else { kept - covered })
       and if @has_set_aside(batch) {
-        identical(@listed(), before.listed()) and @has_run(before.run(), before)
+        identical(@newer, before.newer) and @has_run(before.run(), before)
       } else {
         kept >= 0
           and covered <= batch.size
-          and identical(@listed(), before.listed()[..kept] + batch[covered..])
+          and identical(@newer, before.newer[..kept] + batch[covered..])
           and before.run().size >= @options.ignored_tail
           and @has_run(
             before.run()[..before.run().size - @options.ignored_tail] + batch[covered..],
@@ -720,20 +723,20 @@ pub spec fn Stitched.follows_its_verdict(
           )
       }
   } else {
-    @run_start == before.listed().size
+    @run_start == before.newer.size
       and @run_copy.is_empty()
-      and place == before.listed().size
-      and identical(@listed(), before.listed() + batch)
+      and place == before.newer.size
+      and identical(@newer, before.newer + batch)
   }
 }
 
-// Whether any copy that `before` had is now this run, or was dropped as the list has enough of it.
+// Whether any copy that `before` had now has enough of this run, or was dropped as `newer` has.
 pub spec fn Stitched.has_run(self, run: [T], before: Stitched<T>) -> Bool {
   if before.run_copy.is_empty() {
     @run_copy.is_empty()
   } else {
-    identical(@run_copy[..], run)
-      or (@run_copy.is_empty() and @listed().size >= min(run.size, furthest_back(@options)))
+    is_enough_of(@run_copy, run, @options)
+      or (@run_copy.is_empty() and @newer.size >= min(run.size, furthest_back(@options)))
   }
 }
 
@@ -758,7 +761,7 @@ pub spec fn Stitched.is_rest_of(self, whole: Stitched<T>) -> Bool {
     and identical(@listed(), whole.listed()[@taken..])
     and identical(@lead, whole.lead)
     and is_enough_of(@run(), whole.run(), @options)
-    and @listed().size - @run_start <= whole.run().size
+    and @newer.size - @run_start <= whole.run().size
 }
 
 // Whether the list has room for a batch at this position, and holds each of its reliable items

@@ -88,6 +88,14 @@ fn use_every_call<T: Owned + Copy>(batch: List<T>, same: pure fn(T, T) -> Bool) 
   oldest = joined.take_oldest(Int.max_value())
   joined.add(batch, same)
   Console.print("{oldest.size} taken, {joined.items().size} left")
+
+  items = added.items()
+  var count = items.as_slice()?.size else 0
+  for place, _ in items {
+    if items.get(place) is some(_) and count > 0 { count -= 1 }
+  }
+
+  if count > 0 or items.last() is none { Console.print("an item couldn't be read") }
 }
 
 fn look_back() {
