@@ -65,6 +65,19 @@ prints "[1, 2, 3, 4, 5, 6, 7]" "[joined (overlap 2), stale (overlap 5), empty, j
 write_readme_example 3
 prints "store a b c" "store d e" "store f" "6 taken, g left"
 
+# Gives the example other polls.
+set_polls() {
+  sed "s/^  polls: List<List<Text>> = .*/  polls: List<List<Text>> = $1/" src/main.stet > "$work/main"
+  mv "$work/main" src/main.stet
+}
+
+idle='["ok", "ok", "pay", "ok", "ok", "sh?"]'
+set_polls "[$idle, $idle, $idle]"
+prints "store ok ok pay ok ok" \
+  "may repeat entries" "store pay ok ok" \
+  "may repeat entries" "store pay ok ok" \
+  "11 taken, sh? left"
+
 # The package's guards are proved again for each of a user's types and tests.
 new_project other_types
 install_as_in_readme
