@@ -78,6 +78,54 @@ prints "store ok ok pay ok ok" \
   "may repeat entries" "store pay ok ok" \
   "11 taken, sh? left"
 
+# People copy the polling loop, so it's also run on drawn feeds, as a function.
+sed -e 's/^fn main() {$/fn main() {}\
+\
+fn plain_loop(polls: [List<Text>], options: Options) {/' \
+  -e '/^  polls: /d' -e 's/(Options {.*})/(options)/' src/main.stet > "$work/plain_loop.stet"
+cp "$work/plain_loop.stet" src/main.stet
+cat > src/main.tests << 'END'
+import random
+import system { FakeStdout }
+
+// Returns what the loop printed for each poll.
+fn loop_reports(polls: [List<Text>], options: Options) -> List<List<Text>> {
+  var stdout = FakeStdout.new()
+  with Console = edit stdout { plain_loop(polls, options) }
+
+  var reports = List<List<Text>>(), report = List<Text>()
+  for line in stdout.out.utf8_lossy().lines() {
+    report.push(line)
+    if line.starts_with("store") { reports.push(report.take()) }
+  }
+
+  reports
+}
+
+test "the loop stores just the new entries unless it warns, and only warns of a doubt" (seed: Int) {
+  var rng = random.new(seed)
+  options = Options { min_overlap: 2, ignored_tail: 1, look_back: 12 * rng.below(2) }
+  kinds = 1 + rng.below(6)
+  feed = List.filled_by(60, _ => "{rng.below(kinds)}")
+
+  // Each poll keeps up with the one before, apart from the last, which shares nothing.
+  var ends: List<Int> = [6]
+  for i in 0..10 { ends.push(ends[i] + rng.below(5)) }
+  var polls = ends.map(end => copy feed[end - 6..end] + ["?"])
+  polls.push(["x", "y", "?"])
+
+  reports = loop_reports(polls, options)
+  seams = stitch.join(polls, options, (a, b) => a == b).seams
+  for i, seam in seams {
+    report = reports[i + 1]
+    expect report.has("may repeat entries") == (seam is :ambiguous(_))
+    expect report.has("may be missing entries") == (seam is :possible_gap)
+    if report.size == 1 { expect report[0] == "store {feed[ends[i]..ends[i + 1]].join(" ")}" }
+  }
+}
+END
+passes test
+
 # The package's guards are proved again for each of a user's types and tests.
 new_project other_types
 install_as_in_readme
