@@ -103,7 +103,11 @@ fn main() {
   var feed = Stitched<Text>.new(Options { min_overlap: 2, ignored_tail: 1 })
   for poll in polls {
     feed.add(poll, (a, b) => a == b)
-    if feed.seams.last() is some(:possible_gap) { Console.print("may be missing entries") }
+    match feed.seams.last() {
+      none | some(:joined(_) | :stale(_) | :empty) => {}
+      some(:ambiguous(_)) => Console.print("may repeat entries")
+      some(:possible_gap) => Console.print("may be missing entries")
+    }
 
     entries = feed.take_oldest(feed.items().size)
     Console.print("store {entries.join(" ")}")  // a b c, then d e, then f
