@@ -45,6 +45,12 @@ write_readme_example() {
     "$package/README.md" > src/main.stet
 }
 
+# Gives another value to one of the names in the example's main.
+set_value() {
+  sed "s/^\(  $1\(: [^=]*\)* = \).*/\1$2/" src/main.stet > "$work/main.stet"
+  mv "$work/main.stet" src/main.stet
+}
+
 run_readme_example() {
   prints "a b c d e f x y" "may be missing entries before 6"
 }
@@ -65,14 +71,8 @@ prints "[1, 2, 3, 4, 5, 6, 7]" "[joined (overlap 2), stale (overlap 5), empty, j
 write_readme_example 3
 prints "store a b c" "store d e" "store f" "6 taken, g left"
 
-# Gives the example other polls.
-set_polls() {
-  sed "s/^  polls: List<List<Text>> = .*/  polls: List<List<Text>> = $1/" src/main.stet > "$work/main"
-  mv "$work/main" src/main.stet
-}
-
 idle='["ok", "ok", "pay", "ok", "ok", "sh?"]'
-set_polls "[$idle, $idle, $idle]"
+set_value polls "[$idle, $idle, $idle]"
 prints "store ok ok pay ok ok" \
   "may repeat entries" "store pay ok ok" \
   "may repeat entries" "store pay ok ok" \
@@ -125,6 +125,20 @@ test "the loop stores just the new entries unless it warns, and only warns of a 
 }
 END
 passes test
+
+# A poller that restarts goes on where it stopped.
+new_project resuming
+install_as_in_readme
+write_readme_example 4
+prints "store a b c d" "restart" "store e f"
+
+set_value options 'Options { min_overlap: 2, ignored_tail: 1 }'
+set_value before '[["a", "b", "c", "d?"]]'
+set_value after '[["b", "c", "d", "e", "f?"]]'
+prints "store a b c" "restart" "store d e"
+
+set_value after '[["x", "y", "z?"]]'
+prints "store a b c" "restart" "may be missing entries" "store d? x y"
 
 # The package's guards are proved again for each of a user's types and tests.
 new_project other_types
