@@ -124,7 +124,7 @@ test "the loop stores just the new entries unless it warns, and only warns of a 
   }
 }
 END
-passes test
+passes test --thorough
 
 # A poller that restarts goes on where it stopped.
 new_project resuming
@@ -139,6 +139,57 @@ prints "store a b c" "restart" "store d e"
 
 set_value after '[["x", "y", "z?"]]'
 prints "store a b c" "restart" "may be missing entries" "store d? x y"
+
+# On drawn polls, it has to do just what the polling loop does if that never stops.
+sed -n '/^fn plain_loop/,$p' "$work/plain_loop.stet" >> src/main.stet
+cat > src/main.tests << 'END'
+import random
+import system { FakeStdout }
+
+// Returns the warnings, and each store that had entries, in order.
+fn reports(stdout: FakeStdout) -> List<Text> {
+  printed = stdout.out.utf8_lossy()
+  printed.lines()
+    .filter(line => line.starts_with("may") or (line.starts_with("store") and line != "store "))
+    .map(line => "{line}")
+}
+
+test "restarts change nothing that's stored, and no warning" (seed: Int) {
+  var rng = random.new(seed)
+  options = Options {
+    min_overlap: 1 + rng.below(3),
+    ignored_head: rng.below(3),
+    ignored_tail: rng.below(3),
+    look_back: rng.below(2) * rng.below(25),
+  }
+
+  // Some polls are stale, short, empty or late, and some feeds are repetitive.
+  kinds = 1 + rng.below(1 << rng.below(7))
+  feed = List.filled_by(60, _ => "{rng.below(kinds)}")
+  polls = List.filled_by(16, i => {
+    start = max(2 * i - rng.below(8), 0)
+    size = if rng.below(8) == 0 { 0 } else { rng.below(20) }
+    List.filled_by(size, j => {
+      is_reliable = options.ignored_head <= j < size - options.ignored_tail
+      if is_reliable { feed[start + j] } else { "?{i}" }
+    })
+  })
+
+  var unbroken = FakeStdout.new(), restarted = FakeStdout.new()
+  with Console = edit unbroken { plain_loop(polls, options) }
+  with Console = edit restarted {
+    var saved: List<Text>? = none, done = 0
+    while done < polls.size {
+      run = polls[done..].first_items(rng.below(4))
+      run_poller(run, options, edit saved)
+      done += run.size
+    }
+  }
+
+  expect reports(restarted) == reports(unbroken)
+}
+END
+passes test --thorough
 
 # The package's guards are proved again for each of a user's types and tests.
 new_project other_types
