@@ -22,7 +22,8 @@ These hold at any look-back. A seam lies between a batch and its lead, which is 
 14. Taking costs time in proportion to the items taken, whatever counts I use. Averaged over a run, a take's time doesn't grow with the number left, however I mix adding and taking.
 15. I can get the list's size, any item by its place, and all of it in order, without the cost of a copy.
 16. The memory of taken items is freed or used again, whatever counts I use. What's kept for items stays within a small multiple of what's needed for those left, the lead and the look-back, even for items that own memory.
-17. README.md's polling loop warns at every ambiguous seam and every possible gap, since people copy it.
+17. README.md's polling loops warn at every ambiguous seam and every possible gap, since people copy them.
+18. A poller that resumes as README.md shows stores no entry twice without a warning, within the limits given there. That needs no call of its own, and holds with a look-back too, even if the last poll before the stop was stale or empty.
 
 ## Rules that the owner decided
 README.md gives what each one costs.

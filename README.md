@@ -62,7 +62,7 @@ Where batches overlap, an ignored edge gives way to the neighbor's item at that 
 | All of it as a slice | `stitched.items().as_slice()`. It's always there if you've never taken, and may be none once you have. A tight loop is faster over this. |
 | A copy, as a List | `stitched.items().list()` |
 
-Only `list()` copies items, and the size and `get` take the same time however long the list is.
+Of those, only `list()` copies items. The size and `get` take the same time however long the list is.
 
 ### Looking back
 A real service sometimes returns an older window, or a reply that's cut short or empty. With no look-back, each of those makes a false possible gap, and repeats.
@@ -103,17 +103,19 @@ fn main() {
   var feed = Stitched<Text>.new(Options { min_overlap: 2, ignored_tail: 1 })
   for poll in polls {
     feed.add(poll, (a, b) => a == b)
-    match feed.seams.last() {
-      none | some(:joined(_) | :stale(_) | :empty) => {}
-      some(:ambiguous(_)) => Console.print("may repeat entries")
-      some(:possible_gap) => Console.print("may be missing entries")
+    if feed.seams.last() is some(seam) {
+      match seam {
+        :joined(_) | :stale(_) | :empty => {}
+        :ambiguous(_) => Console.print("may repeat entries")
+        :possible_gap => Console.print("may be missing entries")
+      }
     }
 
     entries = feed.take_oldest(feed.items().size)
     Console.print("store {entries.join(" ")}")  // a b c, then d e, then f
   }
 
-  // The last ignored tail stays in the list, so read it when you stop.
+  // The last ignored tail stays in the list, so read it when you stop for good.
   Console.print("{feed.taken} taken, {feed.items().list().join(" ")} left")  // 6 taken, g left
 }
 ```
@@ -124,6 +126,74 @@ You can take at any time, whether you began with `join` or with `add`. It change
 - **The list's ignored tail stays for as long as a later batch could replace it,** so you can get fewer items than the list has. With no `ignored_tail`, you can take them all. (`taken` also stops at 2^56 - 2^48, so that positions fit in a Size.)
 - **The memory of taken items is freed or used again, whatever counts you use.** What's kept for items stays within six times what's needed for those left, the lead and the look-back, and a taken item's own memory, such as a text's, goes with it. The lead and what the look-back reaches are kept as private copies. So with a look-back that's longer than the list, everything since the last possible gap is kept.
 - **`positions` and `seams` keep growing,** by about 32 bytes a batch. Three million polls of 50 numbers, five new in each, use 97 MB if you take as you go, and 216 MB if you don't.
+
+### Resuming after a restart
+A new `Stitched` has nothing to judge its first poll by, so the loop above would store old entries again, with no warning. To resume, **save the end of the list along with each poll's entries.** When you start again, add what you saved as the first batch, and throw away what you can take of it, since that's stored already.
+
+```stet
+import local/stitch { Options, Stitched }
+
+// `saved` stands for a value in your store, which is none until the first poll ever.
+fn run_poller(polls: [List<Text>], options: Options, edit saved: List<Text>?) {
+  var feed = Stitched<Text>.new(options), recent = List<Text>()
+  if saved is some(end) {
+    recent = end
+    feed.add(recent, (a, b) => a == b)
+    _ = feed.take_oldest(recent.size)
+  }
+
+  edges = options.ignored_head + options.ignored_tail
+  for poll in polls {
+    // What's left in the list is an ignored tail, which this poll may replace.
+    settled = recent.size - feed.items().size
+    feed.add(poll, (a, b) => a == b)
+
+    // Keep all that the next poll can reach. A poll that's set aside changes nothing.
+    var keep = max(poll.size, options.look_back + edges)
+    if feed.seams.last() is some(seam) {
+      match seam {
+        :joined(_) => {}
+        :stale(_) | :empty => continue
+        :ambiguous(overlaps) => {
+          Console.print("may repeat entries")
+          if overlaps[0] > poll.size - edges { continue }
+        }
+        :possible_gap => {
+          Console.print("may be missing entries")
+          keep = poll.size
+        }
+      }
+    }
+
+    recent = (recent[..settled] + feed.items().list()).last_items(keep)
+    entries = feed.take_oldest(feed.items().size)
+
+    // Write these two in one transaction.
+    Console.print("store {entries.join(" ")}")
+    saved = copy recent
+  }
+}
+
+fn main() {
+  options = Options { min_overlap: 2, ignored_tail: 1, look_back: 8 }
+  before: List<List<Text>> = [["a", "b", "c", "d", "e?"], ["a", "b", "c?"], []]
+  after: List<List<Text>> = [["c", "d", "e", "f", "g?"]]
+
+  var saved: List<Text>? = none
+  run_poller(before, options, edit saved)  // store a b c d
+  Console.print("restart")
+  run_poller(after, options, edit saved)  // store e f
+}
+```
+
+With a true equality, such as `==` or comparing by a key, it stores the same entries and gives the same warnings as a poller that never stopped. **Its limits:**
+- Write the entries and `saved` together, or neither. After a crash between the two, entries could be stored twice or lost, with no warning.
+- Resume with the same options and the same test. Keep an empty `saved` apart from none, since it means that the lead was empty.
+- An ignored tail that's left in the list is part of `saved`. So don't store it when you stop, unless you'll never resume.
+- Entries that came and went while the poller was down are a possible gap, as with any late poll.
+- `positions` and `taken` count from the start of `saved`, and earlier verdicts are gone. Keep your own count if you need one.
+- With a tolerance, the first poll after a restart is compared with the list's copies, and not with its lead as you gave it. If readings have drifted, its verdict can differ, and so can what's stored.
+- Each poll copies and saves as many items as the lead has, or as the look-back reaches if that's more. So this needs a look-back of a modest size.
 
 ### With a tolerance
 Overlaps with the lead are found between the two batches as you gave them. But the list keeps the first copy of each item, and later readings can drift too far from that to pass your test. If the shortest overlap doesn't fit the list's copies, no overlap is used, and the list repeats the items that the batches share. The seam is then a possible gap if that was its only overlap. If it has several, it's ambiguous and lists them all, as usual.
@@ -191,4 +261,5 @@ These rules are proved for any options, on Ints and on Texts, with any equality 
 - The rules above, on bytes and records.
 - That your test is never given an ignored edge.
 - That the package installs into a new project, and that the examples above then run as shown (test/install.sh).
+- That the polling loop warns at every ambiguous seam and possible gap, and that with `==`, a poller that resumes as shown stores and warns just as one that never stopped, on drawn polls and restarts (test/install.sh).
 - How a verdict prints, the demo, and large inputs (test/large.stet).

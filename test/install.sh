@@ -154,8 +154,13 @@ fn reports(stdout: FakeStdout) -> List<Text> {
     .map(line => "{line}")
 }
 
+// An ambiguous poll that's set aside seldom matters, so it takes many draws to meet one that does.
 test "restarts change nothing that's stored, and no warning" (seed: Int) {
   var rng = random.new(seed)
+  for _ in 0..50 { expect_no_change(edit rng) }
+}
+
+fn expect_no_change(edit rng: random.Rng) {
   options = Options {
     min_overlap: 1 + rng.below(3),
     ignored_head: rng.below(3),
