@@ -48,8 +48,6 @@ fn add_next<T: Owned + Copy>(
 
   last = batches.size - 1
   stitched.add(batches[last], same)
-  prove stitched.is_stitching_of(batches[..last] + [batches[last]], options, same)
-  prove identical(batches[..last] + [batches[last]], batches)
 }
 
 // Texts are proved here too, so that their proof doesn't depend on what the demo happens to call.

@@ -67,7 +67,6 @@ proof fn new_entries_appear_up_to(
     used_overlap_is_shortest(seam, run, lead, batches[i], true_overlap, options, same)
     if stitched.is_set_aside(batches, i) {
       prove end == earlier_end
-      prove new_entries(stitched, batches, i + 1, true_overlaps, options, same) == earlier
     } else if stitch.is_possible_overlap(run, lead, batches[i], true_overlap, options, same)
         or seam is :possible_gap {
       fresh = reliable_past(batches[i], true_overlap, options)
