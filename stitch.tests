@@ -402,7 +402,7 @@ test "a poll that reaches across an ambiguous seam's repeats can be a possible g
   expect stitched.seams == [:ambiguous([2, 3]), :possible_gap]
 }
 
-// The owner accepts this limit, as NOTES.md says.
+// The owner accepts this limit, which is why rule 5 in NOTES.md leaves it out.
 test "a poll that reaches across an ambiguous seam's repeats can be taken for stale by chance" {
   // The feed is [1, 2, 2, 1, 2, 2, 1], and the last poll has its last four entries.
   batches: List<List<Int>> = [[1, 2, 2, 1, 2, 2], [2, 2], [1, 2, 2, 1]]

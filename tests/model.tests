@@ -1,5 +1,5 @@
-// Compares the package with a plain version that's written from SPEC.md and NOTES.md. That one
-// slides whole batches along each other, and shares no code with the package.
+// Compares the package with a plain version that's written from SPEC.md, README.md and NOTES.md.
+// That one slides whole batches along each other, and shares no code with the package.
 import random
 import stitch { Items, Options, Seam, Stitched }
 
@@ -133,7 +133,7 @@ fn plain_join(batches: [List<Item>], options: Options, matching: Matching) -> An
     longer = longer_overlaps(listed[gap_at..], lead, batch, options, matching)
     found = (continuations(lead, batch, options, matching) + longer).sorted_by(way => way.1)
 
-    // As NOTES.md says, the latest is only used if it also fits the copies that are in the list.
+    // As README.md says, the latest is only used if it also fits the copies that are in the list.
     fitting = continuations(listed[lead_at..], batch, options, matching) + longer
     is_stale = found.first() is some(way) and way.1 > reliable_count(batch, options)
     (offset, seam) = match found {
