@@ -1,10 +1,33 @@
+const plain = Options { min_overlap: 2 }
+const one_at_each_edge = Options { min_overlap: 2, ignored_head: 1, ignored_tail: 1 }
+const looking_back = Options { min_overlap: 2, look_back: 10 }
+
+fn is_equal(a: Int, b: Int) -> Bool { a == b }
+
+fn is_near(a: Int, b: Int) -> Bool { (a - b).abs() <= 1 }
+
 // Stitches words letter by letter.
 fn join_words(words: [Str], options: Options) -> Stitched<u8> {
   join(words.map(word => copy word.bytes), options, (a, b) => a == b)
 }
 
+// Joins the first few batches and adds the rest, for every way of splitting them.
+fn stitch_each_way(
+  batches: [List<Int>],
+  options: Options,
+  same: pure fn(Int, Int) -> Bool = is_equal,
+) -> Stitched<Int> {
+  joined = each(0..=batches.size)
+  var stitched = join(batches[..joined], options, same)
+  for batch in batches[joined..] { stitched.add(batch, same) }
+
+  stitched
+}
+
+// Joining, adding and reading.
+
 test "batches that overlap by different amounts become one list" {
-  stitched = join_words(["abcde", "cdefg", "fghij"], Options { min_overlap: 2 })
+  stitched = join_words(["abcde", "cdefg", "fghij"], plain)
   expect stitched.items().list() == "abcdefghij".bytes
   expect stitched.positions == [0, 2, 5]
   expect stitched.seams == [:joined(3), :joined(2)]
@@ -19,7 +42,7 @@ test "no batches give an empty list, and one batch has no seam" {
 }
 
 test "a poll with nothing new adds nothing" {
-  stitched = join_words(["abc", "abc", "bc"], Options { min_overlap: 2 })
+  stitched = join_words(["abc", "abc", "bc"], plain)
   expect stitched.items().list() == "abc".bytes
   expect stitched.positions == [0, 0, 1]
   expect stitched.seams == [:joined(3), :joined(2)]
@@ -44,7 +67,7 @@ test "a feed of equal entries grows on every poll" {
 }
 
 test "an overlap below the minimum isn't listed, and doesn't make a seam ambiguous" {
-  stitched = join_words(["177", "772"], Options { min_overlap: 2 })
+  stitched = join_words(["177", "772"], plain)
   expect stitched.items().list() == "1772".bytes
   expect stitched.seams == [:joined(2)]
 }
@@ -77,9 +100,7 @@ test "a borrowed slice can be added as a batch" {
 }
 
 test "a batch can be added to what join returns" {
-  var stitched =
-    join<Int>([[1, 2, 3, 4], [3, 4, 5, 6]], Options { min_overlap: 2 }, (a, b) => a == b)
-  stitched.add([5, 6, 7], (a, b) => a == b)
+  stitched = stitch_each_way([[1, 2, 3, 4], [3, 4, 5, 6], [5, 6, 7]], plain)
   expect stitched.items().list() == [1, 2, 3, 4, 5, 6, 7]
   expect stitched.positions == [0, 2, 4]
   expect stitched.seams == [:joined(2), :joined(2)]
@@ -97,6 +118,14 @@ test "the list can be read by place and in order" {
   expect seen == "0a1b2c"
 }
 
+test "a verdict can be printed" {
+  expect "{Seam.joined(3)}" == "joined (overlap 3)"
+  expect "{Seam.ambiguous([2, 4])}" == "ambiguous (overlaps [2, 4])"
+  expect "{Seam.possible_gap}" == "possible gap"
+  expect "{Seam.stale(5)}" == "stale (overlap 5)"
+  expect "{Seam.empty}" == "empty"
+}
+
 data Post { words: Text, likes: Int }
 
 test "the caller's test decides what's the same, and the first copy is kept" {
@@ -111,62 +140,44 @@ test "the caller's test decides what's the same, and the first copy is kept" {
   expect feed.seams == [:joined(1)]
 }
 
-fn is_near(a: Int, b: Int) -> Bool { (a - b).abs() <= 1 }
+// A test with a tolerance.
 
 test "readings that drift aren't matched to a copy that's too far from them" {
-  stitched = join<Int>([[10], [11], [12]], Options { min_overlap: 1 }, is_near)
+  stitched = stitch_each_way([[10], [11], [12]], Options { min_overlap: 1 }, is_near)
   expect stitched.items().list() == [10, 12]
+  expect stitched.positions == [0, 0, 1]
   expect stitched.seams == [:joined(1), :possible_gap]
 }
 
 test "a drifting reading that hides the true overlap doesn't let a longer one drop an entry" {
   // The second entry reads 0, 1 and 2. The last 0 is new, though [2, 0] is near the list's [3, 0].
   batches: List<List<Int>> = [[3, 0], [3, 1], [2, 0]]
-  joined = each(0..=3)
-  var stitched = join(batches[..joined], Options { min_overlap: 1 }, is_near)
-  for batch in batches[joined..] { stitched.add(batch, is_near) }
-
+  stitched = stitch_each_way(batches, Options { min_overlap: 1 }, is_near)
   expect stitched.items().list() == [3, 0, 2, 0]
   expect stitched.seams == [:joined(2), :ambiguous([1, 2])]
 }
 
 test "a seam with several overlaps lists them all, though readings have drifted from the list's" {
   // The last poll may have nothing new. Its 12 is near the 11 before, but not the list's 10.
-  stitched = join<Int>([[10, 13], [11, 13], [12, 13]], Options { min_overlap: 1 }, is_near)
+  stitched = stitch_each_way([[10, 13], [11, 13], [12, 13]], Options { min_overlap: 1 }, is_near)
   expect stitched.seams == [:joined(2), :ambiguous([1, 2])]
   expect stitched.items().list() == [10, 13, 13]
+  expect stitched.positions == [0, 0, 1]
 }
 
 test "a seam with several overlaps lists them all, though none fits the list's older copies" {
-  stitched = join<Int>([[13, 10], [13, 11], [12, 12]], Options { min_overlap: 1 }, is_near)
+  stitched = stitch_each_way([[13, 10], [13, 11], [12, 12]], Options { min_overlap: 1 }, is_near)
   expect stitched.seams == [:joined(2), :ambiguous([1, 2])]
   expect stitched.items().list() == [13, 10, 12, 12]
 }
 
 test "a batch that only matches an older copy in the list is a possible gap, and is kept" {
-  stitched = join<Int>([[10], [11], [9]], Options { min_overlap: 1 }, is_near)
+  stitched = stitch_each_way([[10], [11], [9]], Options { min_overlap: 1 }, is_near)
   expect stitched.seams == [:joined(1), :possible_gap]
   expect stitched.items().list() == [10, 9]
 }
 
-test "a batch that's added after join is judged by join's last batch as it was given" {
-  var stitched = join<Int>([[10, 13], [11, 13]], Options { min_overlap: 1 }, is_near)
-  stitched.add([12, 13], is_near)
-  expect stitched.items().list() == [10, 13, 13]
-  expect stitched.positions == [0, 0, 1]
-  expect stitched.seams == [:joined(2), :ambiguous([1, 2])]
-}
-
-test "readings that are added one at a time give a possible gap once they drift too far" {
-  var stitched = Stitched<Int>.new(Options { min_overlap: 1 })
-  for reading in [10, 11, 12] { stitched.add([reading], is_near) }
-
-  expect stitched.items().list() == [10, 12]
-  expect stitched.positions == [0, 0, 1]
-  expect stitched.seams == [:joined(1), :possible_gap]
-}
-
-const one_at_each_edge = Options { min_overlap: 2, ignored_head: 1, ignored_tail: 1 }
+// Ignored edges.
 
 test "where batches overlap, their ignored edges give way to reliable items" {
   stitched = join_words(["<bcde?", "?defgh?", "?ghij>"], one_at_each_edge)
@@ -200,7 +211,7 @@ test "a poll with nothing new still brings the latest tail" {
 
 test "a tolerance applies to the reliable items, and the first copy of each is kept" {
   batches: List<List<Int>> = [[-1, 10, 20, 30, -2], [-3, 21, 29, 40, -4], [-5, 30, 41, 50, -6]]
-  stitched = join(batches, one_at_each_edge, is_near)
+  stitched = stitch_each_way(batches, one_at_each_edge, is_near)
   expect stitched.items().list() == [-1, 10, 20, 30, 40, 50, -6]
   expect stitched.positions == [0, 1, 2]
   expect stitched.seams == [:joined(2), :joined(2)]
@@ -208,7 +219,7 @@ test "a tolerance applies to the reliable items, and the first copy of each is k
 
 test "at an ambiguous seam where no overlap fits the list's copies, the edges still give way" {
   batches: List<List<Int>> = [[-1, 13, 10, -2], [-3, 13, 11, -4], [-5, 12, 12, -6]]
-  stitched = join(batches, Options { ..one_at_each_edge, min_overlap: 1 }, is_near)
+  stitched = stitch_each_way(batches, Options { ..one_at_each_edge, min_overlap: 1 }, is_near)
   expect stitched.items().list() == [-1, 13, 10, 12, 12, -6]
   expect stitched.positions == [0, 0, 2]
   expect stitched.seams == [:joined(2), :ambiguous([1, 2])]
@@ -246,26 +257,7 @@ test "the largest edges leave nothing to compare" {
   expect join_words(["ab", "ab"], options).items().list() == "abab".bytes
 }
 
-test "a verdict can be printed" {
-  expect "{Seam.joined(3)}" == "joined (overlap 3)"
-  expect "{Seam.ambiguous([2, 4])}" == "ambiguous (overlaps [2, 4])"
-  expect "{Seam.possible_gap}" == "possible gap"
-  expect "{Seam.stale(5)}" == "stale (overlap 5)"
-  expect "{Seam.empty}" == "empty"
-}
-
 // Looking back.
-
-const looking_back = Options { min_overlap: 2, look_back: 10 }
-
-// Joins the first few batches and adds the rest, for every way of splitting them.
-fn stitch_each_way(batches: [List<Int>], options: Options, tolerance: Int = 0) -> Stitched<Int> {
-  joined = each(0..=batches.size)
-  var stitched = join(batches[..joined], options, (a, b) => (a - b).abs() <= tolerance)
-  for batch in batches[joined..] { stitched.add(batch, (a, b) => (a - b).abs() <= tolerance) }
-
-  stitched
-}
 
 test "an empty poll is set aside, and the next is judged against the lead" {
   stitched = stitch_each_way([[1, 2, 3], [], [2, 3, 4]], Options { ..looking_back, look_back: 1 })
@@ -344,7 +336,7 @@ test "a stale poll doesn't replace the ignored tail" {
   expect stitched.positions == [0, 1]
   expect stitched.seams == [:stale(3)]
 
-  stitched.add([94, 3, 4, 5, 95], (a, b) => a == b)
+  stitched.add([94, 3, 4, 5, 95], is_equal)
   expect stitched.items().list() == [90, 1, 2, 3, 4, 5, 95]
   expect stitched.positions == [0, 1, 2]
   expect stitched.seams == [:stale(3), :joined(2)]
@@ -366,7 +358,7 @@ test "the look-back stops at the list's first reliable item" {
 }
 
 test "a longer overlap is judged by the list's copies, and not by the lead's" {
-  stitched = stitch_each_way([[10, 20, 30], [11, 21, 31], [9, 19]], looking_back, tolerance: 1)
+  stitched = stitch_each_way([[10, 20, 30], [11, 21, 31], [9, 19]], looking_back, is_near)
   expect stitched.items().list() == [10, 20, 30]
   expect stitched.positions == [0, 0, 0]
   expect stitched.seams == [:joined(3), :stale(3)]
@@ -374,7 +366,7 @@ test "a longer overlap is judged by the list's copies, and not by the lead's" {
 
 test "a longer overlap is listed but not used if the shortest doesn't fit the list's copies" {
   batches: List<List<Int>> = [[12, 50, 10], [50, 11], [12]]
-  stitched = stitch_each_way(batches, Options { ..looking_back, min_overlap: 1 }, tolerance: 1)
+  stitched = stitch_each_way(batches, Options { ..looking_back, min_overlap: 1 }, is_near)
   expect stitched.items().list() == [12, 50, 10, 12]
   expect stitched.seams == [:joined(2), :ambiguous([1, 3])]
 }
@@ -419,8 +411,6 @@ test "a new entry that matches an old one by chance is taken for stale" {
 
 // Taking the oldest items.
 
-const plain = Options { min_overlap: 2 }
-
 test "the oldest items come out in order, and positions go on counting from the first" {
   var stitched = stitch_each_way([[1, 2, 3, 4], [3, 4, 5, 6], [5, 6, 7, 8]], plain)
   expect stitched.taken == 0
@@ -429,7 +419,7 @@ test "the oldest items come out in order, and positions go on counting from the 
   expect stitched.positions == [0, 2, 4]
   expect stitched.seams == [:joined(2), :joined(2)]
 
-  stitched.add([7, 8, 9, 10], (a, b) => a == b)
+  stitched.add([7, 8, 9, 10], is_equal)
   expect stitched.take_oldest(2) == [4, 5]
   expect stitched.take_oldest(0).is_empty()
   expect stitched.items().list() == [6, 7, 8, 9, 10] and stitched.taken == 5
@@ -441,7 +431,7 @@ test "with no batches, there's nothing to take" {
   var stitched = Stitched<Int>.new(plain)
   expect stitched.take_oldest(5).is_empty() and stitched.taken == 0
 
-  stitched.add([1, 2], (a, b) => a == b)
+  stitched.add([1, 2], is_equal)
   expect stitched.items().list() == [1, 2] and stitched.positions == [0]
 }
 
@@ -449,7 +439,7 @@ test "a possible gap's position counts the items that were taken" {
   var stitched = stitch_each_way([[1, 2, 3], [7, 8, 9]], plain)
   expect stitched.take_oldest(3) == [1, 2, 3]
 
-  stitched.add([20, 21], (a, b) => a == b)
+  stitched.add([20, 21], is_equal)
   expect stitched.items().list() == [7, 8, 9, 20, 21]
   expect stitched.positions == [0, 3, 6]
   expect stitched.seams == [:possible_gap, :possible_gap]
@@ -460,7 +450,7 @@ test "the first batch's ignored head is taken like any other item" {
   var stitched = stitch_each_way(batches, one_at_each_edge)
   expect stitched.take_oldest(2) == [90, 1]
 
-  stitched.add([96, 5, 6, 7, 97], (a, b) => a == b)
+  stitched.add([96, 5, 6, 7, 97], is_equal)
   expect stitched.items().list() == [2, 3, 4, 5, 6, 7, 97]
   expect stitched.positions == [0, 1, 3, 4]
   expect stitched.seams == [:joined(2), :joined(2), :joined(2)]
@@ -471,7 +461,7 @@ test "an empty poll's position counts the items that were taken" {
   var stitched = stitch_each_way(batches, Options { ..plain, look_back: 3 })
   expect stitched.take_oldest(2) == [1, 2]
 
-  stitched.add([], (a, b) => a == b)
+  stitched.add([], is_equal)
   expect stitched.items().list() == [3, 4, 5, 6, 7, 8]
   expect stitched.positions == [0, 2, 4, 8]
   expect stitched.seams == [:joined(2), :joined(2), :empty]
@@ -482,7 +472,7 @@ test "the whole list can be taken, and the next batch still continues it" {
   expect stitched.take_oldest(each(6, 7, Int.max_value())) == [1, 2, 3, 4, 5, 6]
   expect stitched.items().is_empty() and stitched.take_oldest(1).is_empty()
 
-  stitched.add([4, 5, 6, 7], (a, b) => a == b)
+  stitched.add([4, 5, 6, 7], is_equal)
   expect stitched.items().list() == [7] and stitched.taken == 6
   expect stitched.positions == [0, 2, 3]
   expect stitched.seams == [:joined(2), :joined(3)]
@@ -492,11 +482,11 @@ test "an ignored tail stays while a later batch could replace it" {
   var stitched = stitch_each_way([[90, 1, 2, 3, 91]], one_at_each_edge)
   expect stitched.take_oldest(9) == [90, 1, 2, 3] and stitched.items().list() == [91]
 
-  stitched.add([92, 2, 3, 4, 93], (a, b) => a == b)
+  stitched.add([92, 2, 3, 4, 93], is_equal)
   expect stitched.take_oldest(9) == [4] and stitched.items().list() == [93]
 
   // A possible gap settles the tail before it.
-  stitched.add([94, 7, 8, 95], (a, b) => a == b)
+  stitched.add([94, 7, 8, 95], is_equal)
   expect stitched.take_oldest(9) == [93, 94, 7, 8] and stitched.items().list() == [95]
 }
 
@@ -511,8 +501,8 @@ test "the look-back still reaches items that were taken" {
   var stitched = stitch_each_way([[1, 2, 3, 4], [3, 4, 5, 6], [5, 6, 7]], options)
   expect stitched.take_oldest(9) == [1, 2, 3, 4, 5, 6, 7]
 
-  stitched.add([1, 2, 3], (a, b) => a == b)
-  stitched.add([2, 3, 4, 5, 6, 7, 8], (a, b) => a == b)
+  stitched.add([1, 2, 3], is_equal)
+  stitched.add([2, 3, 4, 5, 6, 7, 8], is_equal)
   expect stitched.items().list() == [8]
   expect stitched.positions == [0, 2, 4, 0, 1]
   expect stitched.seams == [:joined(2), :joined(2), :stale(7), :joined(6)]
@@ -525,8 +515,8 @@ test "items that are taken one at a time stop at the tail, and later polls still
   expect stitched.take_oldest(1).is_empty()
   expect stitched.items().list() == [90] and stitched.items().size == 1
 
-  stitched.add([2, 3, 91], (a, b) => a == b)
-  stitched.add([3, 4, 5, 92], (a, b) => a == b)
+  stitched.add([2, 3, 91], is_equal)
+  stitched.add([3, 4, 5, 92], is_equal)
   expect stitched.seams == [:stale(3), :joined(2)] and stitched.positions == [0, 1, 2]
   expect stitched.items().list() == [5, 92] and stitched.items().get(0) == 5
   expect stitched.taken == 4
@@ -535,12 +525,12 @@ test "items that are taken one at a time stop at the tail, and later polls still
 test "taking doesn't hide one of a seam's overlaps" {
   var stitched = stitch_each_way([[1, 2, 3, 1, 2], [3, 1, 2]], looking_back)
   _ = stitched.take_oldest(each(0..=5))
-  stitched.add([1, 2, 3], (a, b) => a == b)
+  stitched.add([1, 2, 3], is_equal)
   expect stitched.seams == [:joined(3), :ambiguous([2, 5])]
 }
 
 test "drifting readings are judged by the list's copies even after those were taken" {
-  var stitched = stitch_each_way([[10], [11]], Options { min_overlap: 1 }, tolerance: 1)
+  var stitched = stitch_each_way([[10], [11]], Options { min_overlap: 1 }, is_near)
   expect stitched.take_oldest(1) == [10]
 
   stitched.add([12], is_near)
@@ -552,7 +542,7 @@ test "copies of taken items are only kept while a seam can reach them" {
   look_back = each(0, 10)
   var stitched = Stitched<Int>.new(Options { ..plain, look_back })
   for start in 0..100 {
-    stitched.add([start, start + 1, start + 2], (a, b) => a == b)
+    stitched.add([start, start + 1, start + 2], is_equal)
     if start < 50 { _ = stitched.take_oldest(9) }
     expect stitched.run_copy.size <= max(look_back, 3)
   }
@@ -564,6 +554,6 @@ test "taking stops before a position could outgrow its type" {
   var stitched = Stitched { ..stitch_each_way([[1, 2, 3]], plain), taken: max_taken - 1 }
   expect stitched.take_oldest(3) == [1]
 
-  stitched.add([7, 8], (a, b) => a == b)
+  stitched.add([7, 8], is_equal)
   expect stitched.positions.last() == max_taken + 2
 }
