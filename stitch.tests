@@ -118,6 +118,12 @@ test "the list can be read by place and in order" {
   expect seen == "0a1b2c"
 }
 
+test "with no batches, there's nothing to read" {
+  stitched = Stitched<Int>.new(plain)
+  expect stitched.items().last() is none and stitched.items().get(0) is none
+  expect stitched.items().as_slice() is some([])
+}
+
 test "a verdict can be printed" {
   expect "{Seam.joined(3)}" == "joined (overlap 3)"
   expect "{Seam.ambiguous([2, 4])}" == "ambiguous (overlaps [2, 4])"
@@ -175,6 +181,16 @@ test "a batch that only matches an older copy in the list is a possible gap, and
   stitched = stitch_each_way([[10], [11], [9]], Options { min_overlap: 1 }, is_near)
   expect stitched.seams == [:joined(1), :possible_gap]
   expect stitched.items().list() == [10, 9]
+}
+
+test "the test may change between calls" {
+  var stitched = Stitched<Int>.new(Options { min_overlap: 1 })
+  stitched.add([10, 20], is_equal)
+  stitched.add([21, 30], is_near)
+  stitched.add([31, 40], is_equal)
+  expect stitched.items().list() == [10, 20, 30, 31, 40]
+  expect stitched.positions == [0, 1, 3]
+  expect stitched.seams == [:joined(1), :possible_gap]
 }
 
 // Ignored edges.
@@ -435,6 +451,40 @@ test "with no batches, there's nothing to take" {
   expect stitched.items().list() == [1, 2] and stitched.positions == [0]
 }
 
+test "after a take of nothing, the list is still one slice" {
+  var stitched = stitch_each_way([[1, 2, 3]], plain)
+  expect stitched.take_oldest(0).is_empty()
+  expect stitched.items().as_slice() is some([1, 2, 3])
+}
+
+test "the items from before and after a take are read and taken as one list" {
+  var stitched = stitch_each_way([[1, 2, 3, 4, 5, 6]], plain)
+  expect stitched.take_oldest(2) == [1, 2]
+
+  stitched.add([5, 6, 7, 8], is_equal)
+  items = stitched.items()
+  expect items.size == 6 and items.last() == 8
+  expect items.get(3) == 6 and items.get(4) == 7 and items.get(6) is none
+
+  expect stitched.take_oldest(5) == [3, 4, 5, 6, 7]
+  expect stitched.items().list() == [8] and stitched.taken == 7
+}
+
+test "a copy goes on apart from its original" {
+  var original = stitch_each_way([[1, 2, 3, 4, 5, 6]], plain)
+  _ = original.take_oldest(2)
+  var copied = copy original
+
+  original.add([5, 6, 7], is_equal)
+  copied.add([20, 21], is_equal)
+  expect copied.take_oldest(3) == [3, 4, 5]
+
+  expect original.items().list() == [3, 4, 5, 6, 7] and original.taken == 2
+  expect original.positions == [0, 4] and original.seams == [:joined(2)]
+  expect copied.items().list() == [6, 20, 21] and copied.taken == 5
+  expect copied.positions == [0, 6] and copied.seams == [:possible_gap]
+}
+
 test "a possible gap's position counts the items that were taken" {
   var stitched = stitch_each_way([[1, 2, 3], [7, 8, 9]], plain)
   expect stitched.take_oldest(3) == [1, 2, 3]
@@ -506,6 +556,16 @@ test "the look-back still reaches items that were taken" {
   expect stitched.items().list() == [8]
   expect stitched.positions == [0, 2, 4, 0, 1]
   expect stitched.seams == [:joined(2), :joined(2), :stale(7), :joined(6)]
+}
+
+test "taking doesn't let the look-back cross a possible gap" {
+  var stitched = stitch_each_way([[1, 2, 3], [7, 8, 9]], looking_back)
+  expect stitched.take_oldest(1) == [1]
+
+  stitched.add([2, 3], is_equal)
+  expect stitched.items().list() == [2, 3, 7, 8, 9, 2, 3]
+  expect stitched.positions == [0, 3, 6]
+  expect stitched.seams == [:possible_gap, :possible_gap]
 }
 
 test "items that are taken one at a time stop at the tail, and later polls still reach them" {
