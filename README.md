@@ -3,6 +3,7 @@ Joins consecutive captures of one long list. Polling a service for its latest fi
 
 Add it to a Stet project with `stet add PATH/TO/THIS/FOLDER local/stitch`, and then:
 
+<!-- example: joining -->
 ```stet
 import local/stitch { Options }
 
@@ -10,16 +11,23 @@ fn main() {
   polls: List<List<Text>> = [["a", "b", "c", "d"], ["c", "d", "e", "f"], ["x", "y"]]
   feed = stitch.join(polls, Options { min_overlap: 2 }, (a, b) => a == b)
 
-  Console.print(feed.items().list().join(" "))  // a b c d e f x y
+  Console.print(feed.items().list().join(" "))
   for i, seam in feed.seams {
     at = feed.positions[i + 1]
     match seam {
       :joined(_) | :stale(_) | :empty => {}
       :ambiguous(overlaps) => Console.print("may repeat from {at}: overlaps {overlaps} all fit")
-      :possible_gap => Console.print("may be missing entries before {at}")  // before 6
+      :possible_gap => Console.print("may be missing entries before {at}")
     }
   }
 }
+```
+
+It prints:
+
+```text
+a b c d e f x y
+may be missing entries before 6
 ```
 
 Each batch has to run in the same direction as the batches do, so if a service lists its newest entry first, reverse each batch. Items can be of any type that owns its data and can be copied, so use Text and not Str. demo/main.stet is a longer example.
@@ -67,6 +75,7 @@ Of those, only `list()` copies items. The size and `get` take the same time howe
 ### Looking back
 A real service sometimes returns an older window, or a reply that's cut short or empty. With no look-back, each of those makes a false possible gap, and repeats.
 
+<!-- example: looking_back -->
 ```stet
 import local/stitch { Options }
 
@@ -74,9 +83,16 @@ fn main() {
   polls: List<List<Int>> = [[1, 2, 3, 4], [3, 4, 5, 6], [2, 3, 4, 5], [], [5, 6, 7]]
   feed = stitch.join(polls, Options { min_overlap: 2, look_back: 8 }, (a, b) => a == b)
 
-  Console.print("{feed.items().list()}")  // [1, 2, 3, 4, 5, 6, 7]
-  Console.print("{feed.seams}")  // [joined (overlap 2), stale (overlap 5), empty, joined (overlap 2)]
+  Console.print("{feed.items().list()}")
+  Console.print("{feed.seams}")
 }
+```
+
+It prints:
+
+```text
+[1, 2, 3, 4, 5, 6, 7]
+[joined (overlap 2), stale (overlap 5), empty, joined (overlap 2)]
 ```
 
 Overlaps between a batch and its lead are found as usual, even if they exceed the look-back. Each *longer* overlap up to the look-back is tried too, which is one that's more than the lead's count of reliable items or the batch's. It's trusted if the batch's reliable items match the list's copies wherever they fall on its reliable items, and at least `min_overlap` do.
@@ -94,13 +110,12 @@ A batch is *set aside* if it's empty, or if the overlap used is more than its co
 ### Taking items out
 A poller that runs for months can move entries to its own store as it goes, so that the list doesn't keep them all.
 
+<!-- example: polling -->
 ```stet
 import local/stitch { Options, Stitched }
 
-fn main() {
-  // The last line of each poll may be only half written.
-  polls: List<List<Text>> = [["a", "b", "c", "d?"], ["b", "c", "d", "e", "f?"], ["d", "e", "f", "g"]]
-  var feed = Stitched<Text>.new(Options { min_overlap: 2, ignored_tail: 1 })
+fn store_polls(polls: [List<Text>], options: Options) {
+  var feed = Stitched<Text>.new(options)
   for poll in polls {
     feed.add(poll, (a, b) => a == b)
     if feed.seams.last() is some(seam) {
@@ -112,12 +127,27 @@ fn main() {
     }
 
     entries = feed.take_oldest(feed.items().size)
-    Console.print("store {entries.join(" ")}")  // a b c, then d e, then f
+    Console.print("store {entries.join(" ")}")
   }
 
   // The last ignored tail stays in the list, so read it when you stop for good.
-  Console.print("{feed.taken} taken, {feed.items().list().join(" ")} left")  // 6 taken, g left
+  Console.print("{feed.taken} taken, {feed.items().list().join(" ")} left")
 }
+
+fn main() {
+  // The last line of each poll may be only half written.
+  polls: List<List<Text>> = [["a", "b", "c", "d?"], ["b", "c", "d", "e", "f?"], ["d", "e", "f", "g"]]
+  store_polls(polls, Options { min_overlap: 2, ignored_tail: 1 })
+}
+```
+
+It prints:
+
+```text
+store a b c
+store d e
+store f
+6 taken, g left
 ```
 
 You can take at any time, whether you began with `join` or with `add`. It changes no position or verdict, earlier or later. What you've taken, followed by `items()`, is always the list that you'd have if you had never taken, and that's what the rest of this page means by the list.
@@ -130,6 +160,7 @@ You can take at any time, whether you began with `join` or with `add`. It change
 ### Resuming after a restart
 A new `Stitched` has nothing to judge its first poll by, so the loop above would store old entries again, with no warning. To resume, **save the end of the list along with each poll's entries.** When you start again, add what you saved as the first batch, and throw away what you can take of it, since that's stored already.
 
+<!-- example: resuming -->
 ```stet
 import local/stitch { Options, Stitched }
 
@@ -180,10 +211,18 @@ fn main() {
   after: List<List<Text>> = [["c", "d", "e", "f", "g?"]]
 
   var saved: List<Text>? = none
-  run_poller(before, options, edit saved)  // store a b c d
+  run_poller(before, options, edit saved)
   Console.print("restart")
-  run_poller(after, options, edit saved)  // store e f
+  run_poller(after, options, edit saved)
 }
+```
+
+It prints:
+
+```text
+store a b c d
+restart
+store e f
 ```
 
 With a true equality, such as `==` or comparing by a key, it stores the same entries and gives the same warnings as a poller that never stopped. **Its limits:**
@@ -260,6 +299,6 @@ These rules are proved for any options, on Ints and on Texts, with any equality 
 - `is_empty` and `last`, and that `as_slice` is always there if you've never taken.
 - The rules above, on bytes and records.
 - That your test is never given an ignored edge.
-- That the package installs into a new project, and that the examples above then run as shown (test/install.sh).
-- That the polling loop warns at every ambiguous seam and possible gap, and that with `==`, a poller that resumes as shown stores and warns just as one that never stopped, on drawn polls and restarts (test/install.sh).
+- That the package installs into a new project, and that the examples above then run as shown (test/install.sh and test/readme_examples.sh).
+- That the polling loop warns at every ambiguous seam and possible gap, and that with `==`, a poller that resumes as shown stores and warns just as one that never stopped, on drawn polls and restarts (test/readme_loops.sh).
 - How a verdict prints, the demo, and large inputs (test/large.stet).
