@@ -26,6 +26,15 @@ test "a poller that was down for too long warns of a possible gap" {
   expect printed == "store a b c\nmay be missing entries\nstore d? x y\n"
 }
 
+test "a poller that saved an empty lead warns of a possible gap, unlike one that never ran" {
+  options = Options { ..one_at_the_tail, look_back: 8 }
+  polls: List<List<Text>> = [["a", "b", "c?"]]
+  one_empty_poll: List<List<Text>> = [[]]
+  expect reports(printed_by_poller([one_empty_poll, polls], options))
+    == ["may be missing entries", "store a b"]
+  expect reports(printed_by_poller([polls], options)) == ["store a b"]
+}
+
 // Returns the warnings, and each store that had entries, in order.
 fn reports(printed: Str) -> List<Text> {
   printed.lines()
