@@ -1,0 +1,148 @@
+// Terms for how a Stitched is stored, and for what one call does to that. The promises are proved
+// from the claims that use these, and a user doesn't need them. None of this is compiled.
+part of stitch
+
+// The items that haven't been taken, in order.
+pub spec fn Stitched.listed(self) -> [T] { @backlog.in_order() + @newer }
+
+// Whether nothing has been taken.
+pub spec fn Stitched.is_whole(self) -> Bool {
+  @taken == 0 and @backlog.size() == 0 and @run_copy.is_empty()
+}
+
+// As much of the latest run as is at hand, with its edges.
+pub spec fn Stitched.run(self) -> [T] {
+  if @run_copy.is_empty() { @newer[@run_start..] } else { @run_copy[..] }
+}
+
+// Whether each lead lies within its run, the runs are in order, and the latest ends the list.
+pub spec fn Stitched.knows_its_runs(self, batches: [List<T>]) -> Bool {
+  last = batches.size - 1
+  @positions.size == batches.size
+    and @run_start == @start_at(last)
+    and @listed().size == @end_at(batches, last)
+    and every i in 0..batches.size {
+      @start_at(i) <= min(@run_start, @positions[@lead_at(batches, i)])
+        and @end_at(batches, i) <= @listed().size
+    }
+}
+
+// What adding a batch does.
+
+// Whether this is what `add` makes of `before`.
+pub spec fn Stitched.is_added_to(
+  self,
+  before: Stitched<T>,
+  batch: [T],
+  same: pure fn(T, T) -> Bool,
+) -> Bool {
+  @is_one_batch_after(before, before.lead, batch, same)
+    and identical(@lead[..], if @has_set_aside(batch) { before.lead[..] } else { batch })
+}
+
+// Whether this is `before` with one more batch, which is judged against `lead`.
+pub spec fn Stitched.is_one_batch_after(
+  self,
+  before: Stitched<T>,
+  lead: [T],
+  batch: [T],
+  same: pure fn(T, T) -> Bool,
+) -> Bool {
+  @options == before.options
+    and @taken == before.taken
+    and identical(@backlog, before.backlog)
+    and @positions.size == before.positions.size + 1
+    and before.positions.is_prefix_of(@positions)
+    and before.seams.is_prefix_of(@seams)
+    and (if @seams.last() is some(seam) {
+      is_safe_verdict(seam, before.run(), lead, batch, @options, same)
+    })
+    and @follows_its_verdict(before, batch, same)
+}
+
+// Whether the latest batch's position, and what it did to the list, are as its verdict says.
+pub spec fn Stitched.follows_its_verdict(
+  self,
+  before: Stitched<T>,
+  batch: [T],
+  same: pure fn(T, T) -> Bool,
+) -> Bool {
+  position = @positions.last() else return false
+  place = position - @taken - @backlog.size()
+  if @seams.last() is some(seam) and seam is not :possible_gap {
+    used = used_overlap(seam.overlaps(), before.run(), batch, @options, same)
+    kept = before.newer.size - @options.ignored_tail
+    covered = @options.ignored_head + used
+    @run_start == before.run_start
+      and place == (if seam is :empty { before.newer.size } else { kept - covered })
+      and if @has_set_aside(batch) {
+        identical(@newer, before.newer) and @has_run(before.run(), before)
+      } else {
+        kept >= 0
+          and covered <= batch.size
+          and identical(@newer, before.newer[..kept] + batch[covered..])
+          and before.run().size >= @options.ignored_tail
+          and @has_run(
+            before.run()[..before.run().size - @options.ignored_tail] + batch[covered..],
+            before,
+          )
+      }
+  } else {
+    @run_start == before.newer.size
+      and @run_copy.is_empty()
+      and place == before.newer.size
+      and identical(@newer, before.newer + batch)
+  }
+}
+
+// Whether the latest batch, which is this one, was set aside.
+pub spec fn Stitched.has_set_aside(self, batch: [T]) -> Bool {
+  @seams.last() is some(seam) and seam.sets_aside(batch.size, @options)
+}
+
+// Whether any copy that `before` had now has enough of this run, or was dropped as `newer` has.
+pub spec fn Stitched.has_run(self, run: [T], before: Stitched<T>) -> Bool {
+  if before.run_copy.is_empty() {
+    @run_copy.is_empty()
+  } else {
+    is_enough_of(@run_copy, run, @options)
+      or (@run_copy.is_empty() and @newer.size >= min(run.size, furthest_back(@options)))
+  }
+}
+
+// When two lists will give the same answers.
+
+// Whether nothing was taken from either, and they agree in all that the next batch is judged by.
+pub spec fn Stitched.is_ready_like(self, other: Stitched<T>) -> Bool {
+  @options == other.options
+    and @is_whole()
+    and other.is_whole()
+    and @positions.is_empty() == other.positions.is_empty()
+    and identical(@listed(), other.listed())
+    and identical(@lead, other.lead)
+    and @run_start == other.run_start
+}
+
+// Whether this is `whole` less its oldest items, with all that's needed to give the same answers.
+pub spec fn Stitched.is_rest_of(self, whole: Stitched<T>) -> Bool {
+  whole.is_whole()
+    and @options == whole.options
+    and @positions == whole.positions
+    and @seams == whole.seams
+    and @taken + @listed().size == whole.listed().size
+    and identical(@listed(), whole.listed()[@taken..])
+    and identical(@lead, whole.lead)
+    and is_enough_of(@run(), whole.run(), @options)
+    and @newer.size - @run_start <= whole.run().size
+}
+
+// Whether `end` is the end of a run, and has all of it that the look-back reaches.
+pub spec fn is_enough_of<T: Exact>(end: [T], run: [T], options: Options) -> Bool {
+  min(run.size, furthest_back(options)) <= end.size <= run.size
+    and identical(end, run[run.size - end.size..])
+}
+
+// The most items at a run's end that a longer overlap can involve, counting the edges.
+pub spec fn furthest_back(options: Options) -> Int {
+  options.ignored_head + options.look_back + options.ignored_tail
+}
