@@ -122,13 +122,13 @@ pub spec fn Stitched.has_right_verdicts(
 ) -> Bool {
   @positions.size == batches.size and every i, seam in @seams {
     lead = batches[@lead_at(batches, i)]
-    is_safe_verdict(seam, @run_at(batches, i), lead, batches[i + 1], @options, same)
+    is_verdict_allowing_drift(seam, @run_at(batches, i), lead, batches[i + 1], @options, same)
   }
 }
 
-// Whether a verdict reports just the possible overlaps, once each and from the shortest, and is of
-// the kind that they call for.
-pub spec fn is_right_verdict<T: Exact>(
+// Whether this is the seam's verdict if readings can't drift, as with a true equality. It reports
+// just the possible overlaps, once each and from the shortest, and is of the kind they call for.
+pub spec fn is_verdict_ignoring_drift<T: Exact>(
   seam: Seam,
   run: [T],
   lead: [T],
@@ -146,10 +146,9 @@ pub spec fn is_right_verdict<T: Exact>(
     }
 }
 
-// Whether a verdict is right for the batch and its lead as they were given, except that a lone
-// overlap is a possible gap if it doesn't fit the list's copies. That takes a test whose matches
-// don't chain.
-pub spec fn is_safe_verdict<T: Exact>(
+// Whether this is the seam's verdict under any test. It differs from the one above in one way: a
+// lone overlap is a possible gap if its readings have drifted too far to fit the list's copies.
+pub spec fn is_verdict_allowing_drift<T: Exact>(
   seam: Seam,
   run: [T],
   lead: [T],
@@ -170,7 +169,7 @@ pub spec fn is_safe_verdict<T: Exact>(
       }
     }
   } else {
-    is_right_verdict(seam, run, lead, batch, options, same)
+    is_verdict_ignoring_drift(seam, run, lead, batch, options, same)
       and if seam is :joined(only) { fits_run(run, batch, only, options, same) }
   }
 }

@@ -73,7 +73,7 @@ pub fn join_by_equality(batches: [List<Int>], options: Options) -> Stitched<Int>
   claim result.seams.size == max(batches.size - 1, 0)
   claim every i, seam in result.seams {
     lead = batches[result.lead_at(batches, i)]
-    stitch.is_right_verdict(
+    stitch.is_verdict_ignoring_drift(
       seam,
       result.run_at(batches, i),
       lead,
@@ -92,7 +92,7 @@ pub fn join_by_equality(batches: [List<Int>], options: Options) -> Stitched<Int>
 pub fn join_by_key(batches: [List<Int>], options: Options, keys: Map<Int, Int>) -> Stitched<Int> {
   claim result.seams.size == max(batches.size - 1, 0)
   claim every i, seam in result.seams {
-    stitch.is_right_verdict(
+    stitch.is_verdict_ignoring_drift(
       seam,
       result.run_at(batches, i),
       batches[result.lead_at(batches, i)],
@@ -126,12 +126,19 @@ proof fn copies_are_interchangeable(
   claim stitched.seams.size == max(batches.size - 1, 0)
   claim every i, seam in stitched.seams {
     lead = batches[stitched.lead_at(batches, i)]
-    stitch.is_right_verdict(seam, stitched.run_at(batches, i), lead, batches[i + 1], options, same)
+    stitch.is_verdict_ignoring_drift(
+      seam,
+      stitched.run_at(batches, i),
+      lead,
+      batches[i + 1],
+      options,
+      same,
+    )
   } by {
     at = stitched.lead_at(batches, i)
     lead = batches[at]
     run = stitched.run_at(batches, i)
-    prove stitch.is_safe_verdict(seam, run, lead, batches[i + 1], options, same)
+    prove stitch.is_verdict_allowing_drift(seam, run, lead, batches[i + 1], options, same)
     prove lead.size <= run.size
     prove stitch.is_intact_at(stitched.listed(), stitched.positions[at], lead, options, same)
     prove every j in options.ignored_head..lead.size - options.ignored_tail {

@@ -55,7 +55,7 @@ pub spec fn Stitched.is_one_batch_after(
     and before.positions.is_prefix_of(@positions)
     and before.seams.is_prefix_of(@seams)
     and (if @seams.last() is some(seam) {
-      is_safe_verdict(seam, before.run(), lead, batch, @options, same)
+      is_verdict_allowing_drift(seam, before.run(), lead, batch, @options, same)
     })
     and @follows_its_verdict(before, batch, same)
 }

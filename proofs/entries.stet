@@ -92,7 +92,7 @@ proof fn used_overlap_is_shortest(
   options: Options,
   same: pure fn(Int, Int) -> Bool,
 ) {
-  require stitch.is_safe_verdict(seam, run, lead, batch, options, same)
+  require stitch.is_verdict_allowing_drift(seam, run, lead, batch, options, same)
 
   claim if seam is not :possible_gap
       and stitch.is_possible_overlap(run, lead, batch, count, options, same) {

@@ -67,7 +67,14 @@ proof fn one_more_batch<T: Owned>(
   prove every i, seam in after.seams {
     run = after.run_at(batches, i)
     was = before.run_at(earlier, i)
-    is_safe_verdict(seam, run, batches[after.lead_at(batches, i)], batches[i + 1], options, same)
+    is_verdict_allowing_drift(
+      seam,
+      run,
+      batches[after.lead_at(batches, i)],
+      batches[i + 1],
+      options,
+      same,
+    )
       and used_overlap(seam.overlaps(), run, batches[i + 1], options, same)
         == used_overlap(seam.overlaps(), was, batches[i + 1], options, same)
   } by {
@@ -121,7 +128,7 @@ proof fn verdict_is_in_bounds<T: Exact>(
   options: Options,
   same: pure fn(T, T) -> Bool,
 ) {
-  require is_safe_verdict(seam, run, lead, batch, options, same), lead.size <= run.size
+  require is_verdict_allowing_drift(seam, run, lead, batch, options, same), lead.size <= run.size
 
   claim if seam is :empty { batch.is_empty() }
   claim if seam is not :possible_gap | :empty {
@@ -142,11 +149,11 @@ proof fn tail_is_ignored<T: Exact>(
   options: Options,
   same: pure fn(T, T) -> Bool,
 ) {
-  require is_safe_verdict(seam, run, lead, batch, options, same)
+  require is_verdict_allowing_drift(seam, run, lead, batch, options, same)
   require run.size == replaced.size
   require every j in 0..run.size - options.ignored_tail { identical(run[j], replaced[j]) }
 
-  claim is_safe_verdict(seam, replaced, lead, batch, options, same)
+  claim is_verdict_allowing_drift(seam, replaced, lead, batch, options, same)
   claim used_overlap(seam.overlaps(), replaced, batch, options, same)
     == used_overlap(seam.overlaps(), run, batch, options, same)
 }
@@ -167,7 +174,7 @@ internal proof fn adding_has_one_answer<T: Owned>(
   claim one.positions.last() == other.positions.last()
   claim one.is_ready_like(other)
 
-  only_one_verdict_is_safe(
+  only_one_verdict_is_right(
     one.seams[one.seams.size - 1],
     other.seams[other.seams.size - 1],
     one_before.run(),
@@ -196,7 +203,7 @@ internal proof fn taking_changes_no_answer<T: Owned>(
     run = whole_before.run()
     lead = whole_before.lead
     end_of_run_is_enough(seam, rest_before.run(), run, lead, batch, whole.options, same)
-    only_one_verdict_is_safe(seam, other, run, lead, batch, whole.options, same)
+    only_one_verdict_is_right(seam, other, run, lead, batch, whole.options, same)
   }
 }
 
@@ -210,15 +217,15 @@ proof fn end_of_run_is_enough<T: Exact>(
   options: Options,
   same: pure fn(T, T) -> Bool,
 ) {
-  require is_safe_verdict(seam, end, lead, batch, options, same)
+  require is_verdict_allowing_drift(seam, end, lead, batch, options, same)
   require is_enough_of(end, run, options), lead.size <= end.size
 
-  claim is_safe_verdict(seam, run, lead, batch, options, same)
+  claim is_verdict_allowing_drift(seam, run, lead, batch, options, same)
   claim used_overlap(seam.overlaps(), run, batch, options, same)
     == used_overlap(seam.overlaps(), end, batch, options, same)
 }
 
-proof fn only_one_verdict_is_safe<T: Exact>(
+proof fn only_one_verdict_is_right<T: Exact>(
   one: Seam,
   other: Seam,
   run: [T],
@@ -227,8 +234,8 @@ proof fn only_one_verdict_is_safe<T: Exact>(
   options: Options,
   same: pure fn(T, T) -> Bool,
 ) {
-  require is_safe_verdict(one, run, lead, batch, options, same)
-  require is_safe_verdict(other, run, lead, batch, options, same)
+  require is_verdict_allowing_drift(one, run, lead, batch, options, same)
+  require is_verdict_allowing_drift(other, run, lead, batch, options, same)
 
   claim one == other
 
