@@ -9,6 +9,7 @@ part promises, storage_terms, proofs/stitch
 
 import ./backlog { Backlog }
 import ./items
+import ./newer { Newer }
 import ./overlap { find_overlaps, matches_from_end, overlaps_by }
 
 // An overlap of no items would fit anywhere, so it's never trusted.
@@ -73,33 +74,23 @@ pub type Stitched<T: Owned> {
   // The next batch's lead, as it was given. It ends where the list does, which may have older
   // copies.
   lead: List<T>,
-  // Where the latest run starts in `newer`, or 0 if it starts before that. A run is a stretch of
-  // the list that has no possible gap in it.
-  run_start: Size,
-  // A copy of the latest run's end, while the next seam can reach further back than `newer`. Seams
-  // are then judged by this. Otherwise it's empty.
-  run_copy: List<T> = [],
   // Room to list a seam's overlaps in, so that only an ambiguous seam has to allocate any.
   overlaps: List<Size> = [],
   // The list is the backlog, which takes come from, and then the newer items, which batches are
   // added to. One Deque would serve for both, but it makes adding slower.
   backlog: Backlog<T>,
-  newer: List<T>,
+  newer: Newer<T>,
   // How many items have been taken off the front of the list in all.
   pub readonly taken: Size = 0,
   pub readonly positions: List<Size>,
   pub readonly seams: List<Seam>,
 }
   where taken + backlog.size() <= max_taken
-    and if run_copy.is_empty() {
-      run_start + lead.size <= newer.size
-    } else {
-      // The copy holds the lead and fits in all that was listed, and a tail that can still be
-      // replaced is among the newer items.
-      run_start == 0
-        and lead.size <= run_copy.size <= taken + backlog.size() + newer.size
-        and (options.ignored_tail <= newer.size or not can_be_continued(run_copy.size, options))
-    }
+    // The latest run holds the lead, and fits in all that was listed.
+    and lead.size <= newer.run().size <= taken + backlog.size() + newer.items.size
+    // A tail that can still be replaced is among the newer items.
+    and (options.ignored_tail <= newer.items.size
+      or not can_be_continued(newer.run().size, options))
   claim @seams.size == max(@positions.size - 1, 0)
   claim if @positions.is_empty() { @listed().is_empty() }
 
@@ -123,7 +114,7 @@ pub fn join<T: Owned + Copy>(
     invariant done == 0 or identical(lead, batches[stitched.lead_at(batches[..done], done - 1)])
 
     // It lies within the latest run, as `add_after` requires.
-    invariant lead.size <= stitched.run_size()
+    invariant lead.size <= stitched.newer.run().size
 
     spec before = stitched
     is_new_lead = stitched.add_after(lead, batch, same)
@@ -142,9 +133,8 @@ pub fn Stitched.new(options: Options) -> Stitched<T> {
   Stitched {
     options,
     lead: [],
-    run_start: 0,
     backlog: Backlog.of([]),
-    newer: [],
+    newer: Newer<T>.new(),
     positions: [],
     seams: [],
   }
@@ -165,24 +155,10 @@ pub fn Stitched.add<T: Owned + Copy>(edit self, take batch: List<T>, same: pure 
     one_more_batch(old self, self, earlier + [old batch], old @lead, @options, same)
   }
 
-  copy_size = @run_copy.size
+  // The lead is moved out, since passing a field to a method that edits `self` would copy it. It
+  // goes back if the batch is set aside.
   lead = replace(edit @lead, [])
   if @add_after(lead, batch, same) { @lead = batch } else { @lead = lead }
-  if not @run_copy.is_empty() { @trim_run_copy(copy_size) }
-}
-
-// Drops all of the run's copy that the next seam doesn't need. If the copy ends up smaller than it
-// was before this batch, its spare room is freed too.
-fn Stitched.trim_run_copy(edit self, size_before: Size) {
-  require not @run_copy.is_empty()
-
-  reach = @reach()
-  if reach <= @newer.size {
-    @run_copy = []
-  } else {
-    @run_copy.remove_range(0, @run_copy.size - reach)
-    if reach < size_before { @run_copy.shrink_to_fit() }
-  }
 }
 
 // Returns the items that haven't been taken, without copying them.
@@ -190,7 +166,7 @@ pub fn Stitched.items(self) -> Items<T> {
   claim never allocates
   claim identical(result.in_order(), @listed())
 
-  Items.of(@backlog, @newer)
+  Items.of(@backlog, @newer.items)
 }
 
 // Takes up to `count` of the oldest items out of the list, and returns them in order. It only stops
@@ -233,32 +209,11 @@ fn Stitched.take_from_backlog(edit self, count: Count) -> List<T> {
 fn Stitched.refill_backlog<T: Owned + Copy>(edit self) {
   require @backlog.size() == 0
 
-  unsettled = if can_be_continued(@run_size(), @options) { @options.ignored_tail } else { 0 }
-  size = min(@newer.size - unsettled, max_taken - @taken)
+  unsettled = if can_be_continued(@newer.run().size, @options) { @options.ignored_tail } else { 0 }
+  size = min(@newer.items.size - unsettled, max_taken - @taken)
   if size == 0 { return }
 
-  reach = @reach()
-  if @run_copy.is_empty() and reach > @newer.size - size {
-    @run_copy.extend(@newer.last_items(reach))
-  }
-
-  @run_start = max(@run_start - size, 0)
-  rest = @newer.split_off(size)
-  @backlog = Backlog.of(replace(edit @newer, rest))
-}
-
-// Returns how much of the latest run is at hand, in `newer` or in its copy.
-fn Stitched.run_size(self) -> Size {
-  // The guards need this in short.
-  claim result == if @run_copy.is_empty() { @newer.size - @run_start } else { @run_copy.size }
-
-  if @run_copy.is_empty() { @newer.size - @run_start } else { @run_copy.size }
-}
-
-// Returns how many items at the end of the latest run the next seam can depend on, with the edges.
-fn Stitched.reach(self) -> Size {
-  edges = @options.ignored_head + @options.ignored_tail
-  max(@lead.size, min(min(@options.look_back, @run_size()) + edges, @run_size()))
+  @backlog = Backlog.of(@newer.hand_over(size, reach(@lead.size, @options)))
 }
 
 // Does the work of `add`, given the lead as the caller gave it. Returns whether the batch is the
@@ -271,18 +226,18 @@ inline fn Stitched.add_after<T: Owned + Copy>(
   same: pure fn(T, T) -> Bool,
 ) -> Bool {
   require @lead.is_empty()
-  require lead.size <= @run_size()
+  require lead.size <= @newer.run().size
 
   claim @is_one_batch_after(old self, lead, batch, same)
   claim result == not @has_set_aside(batch)
 
   // The claims above say this too, but `stet add` needs it in short, to prove the callers' guards.
-  claim (if result { batch.size } else { lead.size }) <= @run_size()
+  claim (if result { batch.size } else { lead.size }) <= @newer.run().size
 
-  end = @taken + @backlog.size() + @newer.size
+  end = @taken + @backlog.size() + @newer.items.size
   if not @positions.is_empty() {
     list_overlaps(edit @overlaps, lead, batch, @options, same)
-    run = if @run_copy.is_empty() { @newer[@run_start..] } else { @run_copy[..] }
+    run = @newer.run()
     if @options.look_back > 0 {
       if batch.is_empty() {
         @seams.push(:empty)
@@ -303,13 +258,7 @@ inline fn Stitched.add_after<T: Owned + Copy>(
       covered = @options.ignored_head + used  // The list already has a place for this many.
       @seams.push(if @overlaps.size > 1 { :ambiguous(@overlaps) } else { :joined(used) })
       @positions.push(end - @options.ignored_tail - covered)
-      @newer.truncate(@newer.size - @options.ignored_tail)
-      @newer.extend(batch[covered..])
-      if not @run_copy.is_empty() {
-        @run_copy.truncate(@run_copy.size - @options.ignored_tail)
-        @run_copy.extend(batch[covered..])
-      }
-
+      @newer.continue_run(@options.ignored_tail, batch[covered..], reach(batch.size, @options))
       return true
     }
 
@@ -317,9 +266,7 @@ inline fn Stitched.add_after<T: Owned + Copy>(
   }
 
   @positions.push(end)
-  @run_start = @newer.size
-  @run_copy = []
-  @newer.extend(batch)
+  @newer.start_run(batch)
   true
 }
 
@@ -414,6 +361,12 @@ fn overlap_to_use<T>(
   earlier = run[..run.size - options.ignored_tail]
   later = batch[options.ignored_head..]
   if overlaps_by(earlier, later, shortest, same) { shortest } else { 0 }
+}
+
+// Returns how many items at a run's end the next seam can depend on: the lead, or the look-back
+// with the edges around it. The largest look-backs overflow that sum, and reach all of any run.
+fn reach(lead_size: Size, options: Options) -> Int {
+  max(lead_size, options.look_back.saturating_add(options.ignored_head + options.ignored_tail))
 }
 
 // Whether a run of this size has enough reliable items for a batch to overlap it.

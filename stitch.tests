@@ -598,16 +598,22 @@ test "drifting readings are judged by the list's copies even after those were ta
   expect stitched.seams == [:joined(1), :possible_gap]
 }
 
+// The run is a copy just when it's longer than the newer items, as Newer's `where` says.
+fn run_copy_size(stitched: Stitched<Int>) -> Size {
+  run = stitched.newer.run()
+  if run.size > stitched.newer.items.size { run.size } else { 0 }
+}
+
 test "copies of taken items are only kept while a seam can reach them" {
   look_back = each(0, 10)
   var stitched = Stitched<Int>.new(Options { ..plain, look_back })
   for start in 0..100 {
     stitched.add([start, start + 1, start + 2], is_equal)
     if start < 50 { _ = stitched.take_oldest(9) }
-    expect stitched.run_copy.size <= max(look_back, 3)
+    expect run_copy_size(stitched) <= max(look_back, 3)
   }
 
-  expect stitched.run_copy.is_empty()
+  expect run_copy_size(stitched) == 0
 }
 
 test "taking stops before a position could outgrow its type" {

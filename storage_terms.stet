@@ -3,26 +3,22 @@
 part of stitch
 
 // The items that haven't been taken, in order.
-pub spec fn Stitched.listed(self) -> [T] { @backlog.in_order() + @newer }
+pub spec fn Stitched.listed(self) -> [T] { @backlog.in_order() + @newer.items }
 
 // Whether nothing has been taken.
-pub spec fn Stitched.is_whole(self) -> Bool {
-  @taken == 0 and @backlog.size() == 0 and @run_copy.is_empty()
-}
+pub spec fn Stitched.is_whole(self) -> Bool { @taken == 0 and @backlog.size() == 0 }
 
-// As much of the latest run as is at hand, with its edges.
-pub spec fn Stitched.run(self) -> [T] {
-  if @run_copy.is_empty() { @newer[@run_start..] } else { @run_copy[..] }
-}
+// Where the latest run starts among the newer items, or 0 if it starts before them.
+pub spec fn Stitched.run_start(self) -> Int { max(@newer.items.size - @newer.run().size, 0) }
 
 // Whether each lead lies within its run, the runs are in order, and the latest ends the list.
 pub spec fn Stitched.knows_its_runs(self, batches: [List<T>]) -> Bool {
   last = batches.size - 1
   @positions.size == batches.size
-    and @run_start == @start_at(last)
+    and @run_start() == @start_at(last)
     and @listed().size == @end_at(batches, last)
     and every i in 0..batches.size {
-      @start_at(i) <= min(@run_start, @positions[@lead_at(batches, i)])
+      @start_at(i) <= min(@run_start(), @positions[@lead_at(batches, i)])
         and @end_at(batches, i) <= @listed().size
     }
 }
@@ -55,7 +51,7 @@ pub spec fn Stitched.is_one_batch_after(
     and before.positions.is_prefix_of(@positions)
     and before.seams.is_prefix_of(@seams)
     and (if @seams.last() is some(seam) {
-      is_verdict_allowing_drift(seam, before.run(), lead, batch, @options, same)
+      is_verdict_allowing_drift(seam, before.newer.run(), lead, batch, @options, same)
     })
     and @follows_its_verdict(before, batch, same)
 }
@@ -69,45 +65,31 @@ pub spec fn Stitched.follows_its_verdict(
 ) -> Bool {
   position = @positions.last() else return false
   place = position - @taken - @backlog.size()
+  earlier = before.newer.items[..]
+  run = before.newer.run()
   if @seams.last() is some(seam) and seam is not :possible_gap {
-    used = used_overlap(seam.overlaps(), before.run(), batch, @options, same)
-    kept = before.newer.size - @options.ignored_tail
-    covered = @options.ignored_head + used
-    @run_start == before.run_start
-      and place == (if seam is :empty { before.newer.size } else { kept - covered })
+    tail = @options.ignored_tail
+    covered = @options.ignored_head + used_overlap(seam.overlaps(), run, batch, @options, same)
+    place == (if seam is :empty { earlier.size } else { earlier.size - tail - covered })
       and if @has_set_aside(batch) {
-        identical(@newer, before.newer) and @has_run(before.run(), before)
+        identical(@newer, before.newer)
       } else {
-        kept >= 0
+        tail <= min(earlier.size, run.size)
           and covered <= batch.size
-          and identical(@newer, before.newer[..kept] + batch[covered..])
-          and before.run().size >= @options.ignored_tail
-          and @has_run(
-            before.run()[..before.run().size - @options.ignored_tail] + batch[covered..],
-            before,
-          )
+          and identical(@newer.items[..], earlier[..earlier.size - tail] + batch[covered..])
+          and is_enough_of(@newer.run(), run[..run.size - tail] + batch[covered..], @options)
+          and @run_start() == before.run_start()
       }
   } else {
-    @run_start == before.newer.size
-      and @run_copy.is_empty()
-      and place == before.newer.size
-      and identical(@newer, before.newer + batch)
+    place == earlier.size
+      and identical(@newer.items[..], earlier + batch)
+      and identical(@newer.run(), batch)
   }
 }
 
 // Whether the latest batch, which is this one, was set aside.
 pub spec fn Stitched.has_set_aside(self, batch: [T]) -> Bool {
   @seams.last() is some(seam) and seam.sets_aside(batch.size, @options)
-}
-
-// Whether any copy that `before` had now has enough of this run, or was dropped as `newer` has.
-pub spec fn Stitched.has_run(self, run: [T], before: Stitched<T>) -> Bool {
-  if before.run_copy.is_empty() {
-    @run_copy.is_empty()
-  } else {
-    is_enough_of(@run_copy, run, @options)
-      or (@run_copy.is_empty() and @newer.size >= min(run.size, furthest_back(@options)))
-  }
 }
 
 // When two lists will give the same answers.
@@ -120,7 +102,7 @@ pub spec fn Stitched.is_ready_like(self, other: Stitched<T>) -> Bool {
     and @positions.is_empty() == other.positions.is_empty()
     and identical(@listed(), other.listed())
     and identical(@lead, other.lead)
-    and @run_start == other.run_start
+    and @run_start() == other.run_start()
 }
 
 // Whether this is `whole` less its oldest items, with all that's needed to give the same answers.
@@ -132,8 +114,8 @@ pub spec fn Stitched.is_rest_of(self, whole: Stitched<T>) -> Bool {
     and @taken + @listed().size == whole.listed().size
     and identical(@listed(), whole.listed()[@taken..])
     and identical(@lead, whole.lead)
-    and is_enough_of(@run(), whole.run(), @options)
-    and @newer.size - @run_start <= whole.run().size
+    and is_enough_of(@newer.run(), whole.newer.run(), @options)
+    and @newer.items.size - @run_start() <= whole.newer.run().size
 }
 
 // Whether `end` is the end of a run, and has all of it that the look-back reaches.
