@@ -51,18 +51,19 @@ fn add_next<T: Owned + Copy>(
 }
 
 // Texts are proved here too, so that their proof doesn't depend on what the demo happens to call.
+// This joins all but the last batch, and adds that one.
 pub fn join_then_add_texts(
   batches: [List<Text>],
-  next: List<Text>,
   options: Options,
   matching: Set<(Text, Text)>,
 ) -> Stitched<Text> {
-  claim terminates
-  claim result.is_stitching_of(batches + [next], options, (a, b) => matching.has((a, b)))
+  require batches.size > 0
 
-  var stitched = stitch.join(batches, options, (a, b) => matching.has((a, b)))
-  prove stitched.is_stitching_of(batches, options, (a, b) => matching.has((a, b)))
-  stitched.add(next, (a, b) => matching.has((a, b)))
+  claim terminates
+  claim result.is_stitching_of(batches, options, (a, b) => matching.has((a, b)))
+
+  var stitched = stitch.join(batches[..batches.size - 1], options, (a, b) => matching.has((a, b)))
+  add_next(edit stitched, batches, options, (a, b) => matching.has((a, b)))
   stitched
 }
 

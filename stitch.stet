@@ -5,7 +5,7 @@ pub module
 
 must not panic
 
-part promises, storage_terms, proofs/stitch
+part judging, promises, storage_terms, proofs/stitch
 
 import ./backlog { Backlog }
 import ./items
@@ -87,10 +87,10 @@ pub type Stitched<T: Owned> {
 }
   where taken + backlog.size() <= max_taken
     // The latest run holds the lead, and fits in all that was listed.
-    and lead.size <= newer.run().size <= taken + backlog.size() + newer.items.size
+    and lead.size <= newer.run_size() <= taken + backlog.size() + newer.items.size
     // A tail that can still be replaced is among the newer items.
     and (options.ignored_tail <= newer.items.size
-      or not can_be_continued(newer.run().size, options))
+      or not can_be_continued(newer.run_size(), options))
   claim @seams.size == max(@positions.size - 1, 0)
   claim if @positions.is_empty() { @listed().is_empty() }
 
@@ -104,8 +104,12 @@ pub fn join<T: Owned + Copy>(
   claim terminates
   claim result.is_stitching_of(batches, options, same)
 
+  var stitched = Stitched<T>.new(options)
+  stitched.positions.reserve(batches.size)
+  stitched.seams.reserve(batches.size)
+
   // This lends the lead, where `add` would keep a copy of each.
-  var stitched = Stitched<T>.new(options), lead: [T] = []
+  var lead: [T] = []
   for done, batch in batches {
     // The guarantees hold after every batch, and not just at the end.
     invariant stitched.keeps_guarantees(batches[..done], options, same)
@@ -114,7 +118,7 @@ pub fn join<T: Owned + Copy>(
     invariant done == 0 or identical(lead, batches[stitched.lead_at(batches[..done], done - 1)])
 
     // It lies within the latest run, as `add_after` requires.
-    invariant lead.size <= stitched.newer.run().size
+    invariant lead.size <= stitched.newer.run_size()
 
     spec before = stitched
     is_new_lead = stitched.add_after(lead, batch, same)
@@ -209,7 +213,7 @@ fn Stitched.take_from_backlog(edit self, count: Count) -> List<T> {
 fn Stitched.refill_backlog<T: Owned + Copy>(edit self) {
   require @backlog.size() == 0
 
-  unsettled = if can_be_continued(@newer.run().size, @options) { @options.ignored_tail } else { 0 }
+  unsettled = if can_be_continued(@newer.run_size(), @options) { @options.ignored_tail } else { 0 }
   size = min(@newer.items.size - unsettled, max_taken - @taken)
   if size == 0 { return }
 
@@ -226,145 +230,38 @@ inline fn Stitched.add_after<T: Owned + Copy>(
   same: pure fn(T, T) -> Bool,
 ) -> Bool {
   require @lead.is_empty()
-  require lead.size <= @newer.run().size
+  require lead.size <= @newer.run_size()
 
   claim @is_one_batch_after(old self, lead, batch, same)
   claim result == not @has_set_aside(batch)
 
   // The claims above say this too, but `stet add` needs it in short, to prove the callers' guards.
-  claim (if result { batch.size } else { lead.size }) <= @newer.run().size
+  claim (if result { batch.size } else { lead.size }) <= @newer.run_size()
 
-  end = @taken + @backlog.size() + @newer.items.size
+  // Judge the seam. The first batch has none, and starts the first run.
+  var placement: Placement = :new_run
   if not @positions.is_empty() {
-    list_overlaps(edit @overlaps, lead, batch, @options, same)
-    run = @newer.run()
-    if @options.look_back > 0 {
-      if batch.is_empty() {
-        @seams.push(:empty)
-        @positions.push(end)
-        return false
-      }
-
-      add_longer_overlaps(edit @overlaps, run, lead, batch, @options, same)
-      if @overlaps.first() is some(shortest) and shortest > without_edges(batch, @options).size {
-        @seams.push(if @overlaps.size > 1 { :ambiguous(@overlaps) } else { :stale(shortest) })
-        @positions.push(end - @options.ignored_tail - shortest - @options.ignored_head)
-        return false
-      }
-    }
-
-    used = overlap_to_use(@overlaps, run, batch, @options, same)
-    if used > 0 or @overlaps.size > 1 {
-      covered = @options.ignored_head + used  // The list already has a place for this many.
-      @seams.push(if @overlaps.size > 1 { :ambiguous(@overlaps) } else { :joined(used) })
-      @positions.push(end - @options.ignored_tail - covered)
-      @newer.continue_run(@options.ignored_tail, batch[covered..], reach(batch.size, @options))
-      return true
-    }
-
-    @seams.push(:possible_gap)
+    placement = judge_seam(edit @overlaps, @newer.run(), lead, batch, @options, same)
+    @seams.push(verdict_for(placement, @overlaps))
   }
 
-  @positions.push(end)
-  @newer.start_run(batch)
+  // Place the batch.
+  end = @taken + @backlog.size() + @newer.items.size
+  @positions.push(end - placement.distance_from_end(@options))
+  match placement {
+    :new_run => @newer.start_run(batch)
+    :overlapping(overlap) => {
+      more = batch[@options.ignored_head + overlap..]
+      @newer.continue_run(@options.ignored_tail, more, reach(batch.size, @options))
+    }
+    :aside(_) | :aside_at_end => return false
+  }
+
   true
 }
 
-// Lists the ways in which a batch can continue its lead, from the shortest.
-fn list_overlaps<T>(
-  edit overlaps: List<Size>,
-  lead: [T],
-  batch: [T],
-  options: Options,
-  same: pure fn(T, T) -> Bool,
-) {
-  claim every count: Size {
-    overlaps.has(count) == is_trusted_overlap(lead, batch, count, options, same)
-  }
-
-  claim every count in overlaps {
-    count >= options.min_overlap
-      and options.ignored_head + count + options.ignored_tail <= min(lead.size, batch.size)
-  }
-
-  claim is_ascending(overlaps)
-
-  later = without_edges(batch, options)
-  if later.size < options.min_overlap {
-    overlaps.clear()
-    return
-  }
-
-  earlier = without_edges(lead, options)
-  find_overlaps(edit overlaps, earlier, later, options.min_overlap, same)
-}
-
-// Adds the trusted overlaps that reach past the lead or the batch, from the shortest. They're
-// judged by the copies in `run`, which is the list since its last possible gap.
-fn add_longer_overlaps<T>(
-  edit overlaps: List<Size>,
-  run: [T],
-  lead: [T],
-  batch: [T],
-  options: Options,
-  same: pure fn(T, T) -> Bool,
-) {
-  proved require is_ascending(overlaps)
-  proved require every count: Size {
-    overlaps.has(count) == is_trusted_overlap(lead, batch, count, options, same)
-  }
-
-  claim is_ascending(overlaps)
-  claim every count: Size {
-    overlaps.has(count) == is_possible_overlap(run, lead, batch, count, options, same)
-  }
-
-  // The guards need this in short.
-  claim if overlaps.first() is some(first) {
-    (old overlaps).first() == first
-      or first >= options.min_overlap
-        and options.ignored_head + first + options.ignored_tail <= run.size
-        and options.ignored_head + options.ignored_tail < batch.size
-  }
-
-  listed = without_edges(run, options)
-  later = without_edges(batch, options)
-  if later.size < options.min_overlap { return }
-
-  shortest = max(min(without_edges(lead, options).size, later.size) + 1, options.min_overlap)
-  for count in shortest..min(listed.size, options.look_back) + 1 {
-    if matches_from_end(listed, later, count, same) { overlaps.push(count) }
-  }
-}
-
-// Returns the shortest overlap, or 0 if there's none or it doesn't fit the list's latest run. With
-// a tolerance, readings can drift away from the older copies there. The batch then wouldn't be
-// intact on top of them, and a longer overlap could drop entries.
-fn overlap_to_use<T>(
-  overlaps: [Size],
-  run: [T],
-  batch: [T],
-  options: Options,
-  same: pure fn(T, T) -> Bool,
-) -> Size {
-  require if overlaps.first() is some(shortest) {
-    shortest >= options.min_overlap
-      and options.ignored_head + shortest + options.ignored_tail <= min(run.size, batch.size)
-  }
-
-  claim result == 0 or overlaps.first() == result
-  claim result == used_overlap(overlaps, run, batch, options, same)
-
-  shortest = overlaps.first() else return 0
-
-  // The overlap lies between the edges, so only those that face each other have to be cut off.
-  earlier = run[..run.size - options.ignored_tail]
-  later = batch[options.ignored_head..]
-  if overlaps_by(earlier, later, shortest, same) { shortest } else { 0 }
-}
-
 // Returns how many items at a run's end the next seam can depend on: the lead, or the look-back
-// with the edges around it. The largest look-backs overflow that sum, and reach all of any run.
+// with the edges around it. That sum saturates, since the largest Int is a valid look-back.
 fn reach(lead_size: Size, options: Options) -> Int {
   max(lead_size, options.look_back.saturating_add(options.ignored_head + options.ignored_tail))
 }
@@ -372,11 +269,4 @@ fn reach(lead_size: Size, options: Options) -> Int {
 // Whether a run of this size has enough reliable items for a batch to overlap it.
 fn can_be_continued(run_size: Size, options: Options) -> Bool {
   run_size - options.ignored_head - options.ignored_tail >= options.min_overlap
-}
-
-// Returns the reliable items of a batch or a run. One that's too short for both of its edges has
-// none.
-fn without_edges<T>(batch: [T], options: Options) -> [T] {
-  end = batch.size - options.ignored_tail
-  if options.ignored_head <= end { batch[options.ignored_head..end] } else { batch[..0] }
 }

@@ -8,17 +8,14 @@ pub spec fn Stitched.listed(self) -> [T] { @backlog.in_order() + @newer.items }
 // Whether nothing has been taken.
 pub spec fn Stitched.is_whole(self) -> Bool { @taken == 0 and @backlog.size() == 0 }
 
-// Where the latest run starts among the newer items, or 0 if it starts before them.
-pub spec fn Stitched.run_start(self) -> Int { max(@newer.items.size - @newer.run().size, 0) }
-
 // Whether each lead lies within its run, the runs are in order, and the latest ends the list.
 pub spec fn Stitched.knows_its_runs(self, batches: [List<T>]) -> Bool {
   last = batches.size - 1
   @positions.size == batches.size
-    and @run_start() == @start_at(last)
+    and @newer.run_start() == @start_at(last)
     and @listed().size == @end_at(batches, last)
     and every i in 0..batches.size {
-      @start_at(i) <= min(@run_start(), @positions[@lead_at(batches, i)])
+      @start_at(i) <= min(@newer.run_start(), @positions[@lead_at(batches, i)])
         and @end_at(batches, i) <= @listed().size
     }
 }
@@ -51,12 +48,13 @@ pub spec fn Stitched.is_one_batch_after(
     and before.positions.is_prefix_of(@positions)
     and before.seams.is_prefix_of(@seams)
     and (if @seams.last() is some(seam) {
-      is_verdict_allowing_drift(seam, before.newer.run(), lead, batch, @options, same)
+      is_verdict_allowing_drift(seam, before.newer.run_at_hand(), lead, batch, @options, same)
     })
     and @follows_its_verdict(before, batch, same)
 }
 
-// Whether the latest batch's position, and what it did to the list, are as its verdict says.
+// Whether the latest batch's position, and what it did to the list, are as its verdict says. A
+// batch that continues the run replaces its tail, and enough of the longer run has to be kept.
 pub spec fn Stitched.follows_its_verdict(
   self,
   before: Stitched<T>,
@@ -66,7 +64,7 @@ pub spec fn Stitched.follows_its_verdict(
   position = @positions.last() else return false
   place = position - @taken - @backlog.size()
   earlier = before.newer.items[..]
-  run = before.newer.run()
+  run = before.newer.run_at_hand()
   if @seams.last() is some(seam) and seam is not :possible_gap {
     tail = @options.ignored_tail
     covered = @options.ignored_head + used_overlap(seam.overlaps(), run, batch, @options, same)
@@ -77,13 +75,17 @@ pub spec fn Stitched.follows_its_verdict(
         tail <= min(earlier.size, run.size)
           and covered <= batch.size
           and identical(@newer.items[..], earlier[..earlier.size - tail] + batch[covered..])
-          and is_enough_of(@newer.run(), run[..run.size - tail] + batch[covered..], @options)
-          and @run_start() == before.run_start()
+          and is_enough_of(
+            @newer.run_at_hand(),
+            run[..run.size - tail] + batch[covered..],
+            @options,
+          )
+          and @newer.run_start() == before.newer.run_start()
       }
   } else {
     place == earlier.size
       and identical(@newer.items[..], earlier + batch)
-      and identical(@newer.run(), batch)
+      and identical(@newer.run_at_hand(), batch)
   }
 }
 
@@ -102,7 +104,7 @@ pub spec fn Stitched.is_ready_like(self, other: Stitched<T>) -> Bool {
     and @positions.is_empty() == other.positions.is_empty()
     and identical(@listed(), other.listed())
     and identical(@lead, other.lead)
-    and @run_start() == other.run_start()
+    and @newer.run_start() == other.newer.run_start()
 }
 
 // Whether this is `whole` less its oldest items, with all that's needed to give the same answers.
@@ -114,8 +116,8 @@ pub spec fn Stitched.is_rest_of(self, whole: Stitched<T>) -> Bool {
     and @taken + @listed().size == whole.listed().size
     and identical(@listed(), whole.listed()[@taken..])
     and identical(@lead, whole.lead)
-    and is_enough_of(@newer.run(), whole.newer.run(), @options)
-    and @newer.items.size - @run_start() <= whole.newer.run().size
+    and is_enough_of(@newer.run_at_hand(), whole.newer.run_at_hand(), @options)
+    and @newer.items.size - @newer.run_start() <= whole.newer.run_at_hand().size
 }
 
 // Whether `end` is the end of a run, and has all of it that the look-back reaches.

@@ -37,12 +37,12 @@ proof fn one_more_batch<T: Owned>(
   }
 
   prove before.knows_its_runs(earlier)
-  prove before.run_start() + (if last > 0 { lead.size } else { 0 }) <= before.listed().size
+  prove before.newer.run_start() + (if last > 0 { lead.size } else { 0 }) <= before.listed().size
   prove after.is_set_aside(batches, last) == after.has_set_aside(batch)
   if last > 0 {
     verdict_is_in_bounds(
       after.seams[last - 1],
-      before.listed()[before.run_start()..],
+      before.listed()[before.newer.run_start()..],
       lead,
       batch,
       options,
@@ -53,7 +53,7 @@ proof fn one_more_batch<T: Owned>(
   prove after.listed().size >= before.listed().size
   prove every at in 0..before.listed().size {
     if at < before.listed().size - options.ignored_tail
-        or at < before.run_start() + options.ignored_head {
+        or at < before.newer.run_start() + options.ignored_head {
       identical(after.listed()[at], before.listed()[at])
     }
   }
@@ -79,7 +79,7 @@ proof fn one_more_batch<T: Owned>(
         == used_overlap(seam.overlaps(), was, batches[i + 1], options, same)
   } by {
     if i == last - 1 {
-      prove identical(before.run_at(earlier, i), before.listed()[before.run_start()..])
+      prove identical(before.run_at(earlier, i), before.listed()[before.newer.run_start()..])
     }
 
     tail_is_ignored(
@@ -177,7 +177,7 @@ internal proof fn adding_has_one_answer<T: Owned>(
   only_one_verdict_is_right(
     one.seams[one.seams.size - 1],
     other.seams[other.seams.size - 1],
-    one_before.newer.run(),
+    one_before.newer.run_at_hand(),
     one_before.lead,
     batch,
     one.options,
@@ -200,9 +200,17 @@ internal proof fn taking_changes_no_answer<T: Owned>(
   claim rest.is_rest_of(whole)
 
   if rest.seams.last() is some(seam) and whole.seams.last() is some(other) {
-    run = whole_before.newer.run()
+    run = whole_before.newer.run_at_hand()
     lead = whole_before.lead
-    end_of_run_is_enough(seam, rest_before.newer.run(), run, lead, batch, whole.options, same)
+    end_of_run_is_enough(
+      seam,
+      rest_before.newer.run_at_hand(),
+      run,
+      lead,
+      batch,
+      whole.options,
+      same,
+    )
     only_one_verdict_is_right(seam, other, run, lead, batch, whole.options, same)
   }
 }
