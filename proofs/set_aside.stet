@@ -9,6 +9,22 @@ spec fn is_without(rest: Stitched<Int>, all: Stitched<Int>, i: Int) -> Bool {
 }
 
 // Adding the same batch to both keeps that true.
+fn add_to_both(
+  edit all: Stitched<Int>,
+  edit rest: Stitched<Int>,
+  i: Size,
+  batch: List<Int>,
+  same: pure fn(Int, Int) -> Bool,
+) {
+  claim all.is_added_to(old all, batch, same) and rest.is_added_to(old rest, batch, same)
+  claim if is_without(old rest, old all, i) { is_without(rest, all, i) } by {
+    still_without(old rest, rest, old all, all, i, batch, same)
+  }
+
+  all.add(batch, same)
+  rest.add(batch, same)
+}
+
 proof fn still_without(
   rest_before: Stitched<Int>,
   rest: Stitched<Int>,
