@@ -4,9 +4,8 @@ import random
 import runtime
 import stitch { Options, Stitched }
 import tasks
+import ./feed { Poll }
 
-// A poll has the entries of the feed that are numbered from `start`.
-data Poll { start: Size, size: Size }
 type Call = add(Poll) | take_oldest(Size)
 
 // Returns a number from 1 to 2^bits, which is as likely to be small as large.
@@ -35,11 +34,11 @@ fn draw_calls(edit rng: random.Rng) -> List<Call> {
     for _ in 0..if adds { min(200, 20_000 / size) * (1 + 3 * Int(dwindles)) } else { 200 } {
       if adds {
         shared = if rng.below(30) == 0 { 0 } else { min(most_shared, min(size, lead_size)) }
-        calls.push(:add(Poll { start: end - shared, size }))
+        calls.push(:add(Poll { start: end - shared, end: end - shared + size }))
         (end, lead_size) = (end - shared + size, size)
         if dwindles { size = max(size * 3 / 4, 9) }
         if rng.below(30) == 0 {
-          calls.push(:add(Poll { start: end - 8, size: 6 * rng.below(2) }))
+          calls.push(:add(Poll { start: end - 8, end: end - 8 + 6 * rng.below(2) }))
         }
       }
 
@@ -50,8 +49,6 @@ fn draw_calls(edit rng: random.Rng) -> List<Call> {
   calls
 }
 
-fn Poll.numbers(self) -> List<Int> { List.filled_by(@size, i => @start + i) }
-
 fn steps_so_far() -> Int { runtime.read(:test_steps) else panic("steps aren't counted") }
 
 test "takes cost work in proportion to the items taken, however many are left" (seed: Int) {
@@ -61,10 +58,10 @@ test "takes cost work in proportion to the items taken, however many are left" (
   for call in draw_calls(edit rng) {
     match call {
       :add(poll) => {
-        stitched.add(poll.numbers(), (a, b) => a == b)
+        stitched.add(poll.ids(), (a, b) => a == b)
 
         // A later take may have to copy what the next seam can reach.
-        allowed += 2 * (poll.size + options.look_back)
+        allowed += 2 * (poll.size() + options.look_back)
       }
       :take_oldest(count) => {
         before = steps_so_far()
@@ -91,7 +88,7 @@ fn expect_small_memory<T: Owned + Copy + Equal>(
   bytes_of: fn(Int) -> Int,
 ) {
   // `totals[at]` is what the list's items before that position need.
-  polls = calls.filter_map(call => if call is :add(poll) { poll.numbers() } else { none })
+  polls = calls.filter_map(call => if call is :add(poll) { poll.ids() } else { none })
   var totals: List<Int> = [0]
   for at, number in stitch.join(polls, options, (a, b) => a == b).items() {
     totals.push(totals[at] + bytes_of(number))
@@ -103,8 +100,8 @@ fn expect_small_memory<T: Owned + Copy + Equal>(
     for call in calls {
       match call {
         :add(poll) => {
-          stitched.add(poll.numbers().map(number => item_for(number)), (a, b) => a == b)
-          if stitched.seams.last() is not some(:stale(_) | :empty) { lead_size = poll.size }
+          stitched.add(poll.ids().map(number => item_for(number)), (a, b) => a == b)
+          if stitched.seams.last() is not some(:stale(_) | :empty) { lead_size = poll.size() }
         }
         :take_oldest(count) => { _ = stitched.take_oldest(count) }
       }

@@ -1,15 +1,7 @@
 // Follows each entry of a feed into the stitched list, under any options and for polls of any size.
 import random
 import stitch { Options, Stitched }
-
-// Only the value is compared, so a lost entry can't hide behind another that has the same value.
-data Entry { id: Int, value: Int }
-
-// What an ignored edge shows in place of its entry.
-const garbled = Entry { id: -1, value: -1 }
-
-// The ids that a poll covers, counting its ignored edges.
-data Poll { start: Int, end: Int }
+import ./feed { Entry, Poll, garbled, stitch_distinct, stitch_polls }
 
 fn random_options(edit rng: random.Rng) -> Options {
   Options { min_overlap: 1 + rng.below(4), ignored_head: rng.below(4), ignored_tail: rng.below(4) }
@@ -34,33 +26,24 @@ fn random_polls(edit rng: random.Rng, shared: Int) -> List<Poll> {
   polls
 }
 
-fn reliable_ids(poll: Poll, options: Options) -> List<Int> {
-  ids = List.filled_by(poll.end - poll.start, i => poll.start + i)
-  ids.filter(id => poll.start + options.ignored_head <= id < poll.end - options.ignored_tail)
+// The same, but for a service that always returns fifty entries.
+fn polls_of_fifty(edit rng: random.Rng, shared: Int) -> List<Poll> {
+  var polls: List<Poll> = [Poll { start: 0, end: 50 }]
+  for i in 1..20 {
+    start = polls[i - 1].start + rng.below(50 - shared + 1)
+    polls.push(Poll { start, end: start + 50 })
+  }
+
+  polls
+}
+
+// Returns how many reliable entries polls i and i + 1 both have.
+fn true_overlap(polls: [Poll], i: Int, options: Options) -> Int {
+  polls[i].end - polls[i + 1].start - options.ignored_head - options.ignored_tail
 }
 
 fn captured_ids(polls: [Poll], options: Options) -> List<Int> {
-  Set.of(polls.flat_map(poll => reliable_ids(poll, options))).keys().sorted()
-}
-
-// Adds the polls one at a time, reading each reliable entry's value by its id.
-fn stitch_polls(
-  polls: [Poll],
-  options: Options,
-  value_of: fn(Int) -> Int,
-  same: pure fn(Int, Int) -> Bool,
-) -> Stitched<Entry> {
-  var stitched = Stitched<Entry>.new(options)
-  for poll in polls {
-    var batch = List.filled(poll.end - poll.start, garbled)
-    for id in reliable_ids(poll, options) {
-      batch[id - poll.start] = Entry { id, value: value_of(id) }
-    }
-
-    stitched.add(batch, (a, b) => same(a.value, b.value))
-  }
-
-  stitched
+  Set.of(polls.flat_map(poll => poll.reliable_ids(options))).keys().sorted()
 }
 
 // Returns the id of each entry in the list, without its repeats.
@@ -76,9 +59,10 @@ fn listed_ids(stitched: Stitched<Entry>) -> List<Int> {
 test "distinct entries that are polled often enough come back once each" (seed: Int) {
   var rng = random.new(seed)
   options = random_options(edit rng)
-  polls = random_polls(edit rng, least_shared(options))
+  shared = least_shared(options)
+  polls = each(random_polls(edit rng, shared), polls_of_fifty(edit rng, shared))
 
-  stitched = stitch_polls(polls, options, id => id, (a, b) => a == b)
+  stitched = stitch_distinct(polls, options)
   head = List.filled(options.ignored_head, garbled)
   tail = List.filled(options.ignored_tail, garbled)
   entries = captured_ids(polls, options).map(id => Entry { id, value: id })
@@ -90,19 +74,24 @@ test "distinct entries that are polled often enough come back once each" (seed: 
 test "late, short and empty polls are marked, and lose no entry" (seed: Int) {
   var rng = random.new(seed)
   options = random_options(edit rng)
-  polls = random_polls(edit rng, -3)
+  polls = each(random_polls(edit rng, -3), polls_of_fifty(edit rng, -50))
 
-  stitched = stitch_polls(polls, options, id => id, (a, b) => a == b)
+  stitched = stitch_distinct(polls, options)
   expect listed_ids(stitched) == captured_ids(polls, options)
+  has_edges = polls.any(poll => poll.reliable_ids(options).size < poll.size())
+  expect stitched.items().list().has(garbled) == has_edges
   for i, seam in stitched.seams {
     expect (seam is :possible_gap) == (polls[i].end - polls[i + 1].start < least_shared(options))
   }
 }
 
-test "no entry of a repetitive feed goes missing or changes its order" (seed: Int) {
+test "a repetitive feed keeps every entry in order, and its true overlaps are reported" (
+  seed: Int,
+) {
   var rng = random.new(seed)
   options = random_options(edit rng)
-  polls = random_polls(edit rng, least_shared(options))
+  shared = least_shared(options)
+  polls = each(random_polls(edit rng, shared), polls_of_fifty(edit rng, shared))
 
   // One value in this many is a 1, so the feed runs from constant to noisy.
   rarity = 1 + rng.below(8)
@@ -111,7 +100,13 @@ test "no entry of a repetitive feed goes missing or changes its order" (seed: In
 
   stitched = stitch_polls(polls, options, id => values[id], (a, b) => a == b)
   expect listed_ids(stitched) == captured_ids(polls, options)
-  expect stitched.seams.all(seam => seam is not :possible_gap)
+  for i, seam in stitched.seams {
+    expect match seam {
+      :joined(overlap) => overlap == true_overlap(polls, i, options)
+      :ambiguous(overlaps) => overlaps.has(true_overlap(polls, i, options))
+      :possible_gap | :stale(_) | :empty => false
+    }
+  }
 }
 
 fn is_near(a: Int, b: Int) -> Bool { (a - b).abs() <= 1 }
@@ -145,10 +140,9 @@ test "a seam that's called joined is in its true place, however the readings dri
     stitched = stitch_polls(polls, options, id => drift(edit readings[id], edit rng), is_near)
     for i, seam in stitched.seams {
       true_step = polls[i + 1].start - polls[i].start
-      true_overlap = polls[i].end - polls[i + 1].start - options.ignored_head - options.ignored_tail
       match seam {
         :joined(_) => expect stitched.positions[i + 1] - stitched.positions[i] == true_step
-        :ambiguous(overlaps) => expect overlaps.has(true_overlap)
+        :ambiguous(overlaps) => expect overlaps.has(true_overlap(polls, i, options))
         :possible_gap => {}
         :stale(_) | :empty => panic("a poll was set aside with no look-back")
       }

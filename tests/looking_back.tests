@@ -1,14 +1,9 @@
 // Polls a feed through a service that sometimes returns an older window, a short reply or nothing.
 import random
 import stitch { Options, Stitched }
+import ./feed { Entry, Poll, garbled, stitch_distinct }
 
 const window = 50
-
-// What an ignored edge shows in place of its entry.
-const garbled = -1
-
-// The ids that a poll covers, counting its ignored edges.
-data Poll { start: Int, end: Int }
 
 // Returns polls of a feed that gains up to 20 entries each time. One in five is faulty, but has
 // no entries or at least 10, and starts within 100 of the latest entry that was polled.
@@ -31,20 +26,6 @@ fn faulty_polls(edit rng: random.Rng, count: Int) -> List<Poll> {
   polls
 }
 
-fn stitch_polls(polls: [Poll], options: Options) -> Stitched<Int> {
-  var stitched = Stitched<Int>.new(options)
-  for poll in polls {
-    batch = List.filled_by(poll.end - poll.start, i => {
-      is_reliable = options.ignored_head <= i < poll.end - poll.start - options.ignored_tail
-      if is_reliable { poll.start + i } else { garbled }
-    })
-
-    stitched.add(batch, (a, b) => a == b)
-  }
-
-  stitched
-}
-
 test "distinct entries come back once each, despite stale, short and empty polls" (seed: Int) {
   var rng = random.new(seed)
   polls = faulty_polls(edit rng, 100)
@@ -55,10 +36,14 @@ test "distinct entries come back once each, despite stale, short and empty polls
     look_back: 2 * window,
   }
 
-  stitched = stitch_polls(polls, options)
+  stitched = stitch_distinct(polls, options)
   end = polls.map(poll => poll.end).max() else panic("there are no polls")
   expect stitched.items().list() == List.filled_by(end, id => {
-    if options.ignored_head <= id < end - options.ignored_tail { id } else { garbled }
+    if options.ignored_head <= id < end - options.ignored_tail {
+      Entry { id, value: id }
+    } else {
+      garbled
+    }
   })
 
   var polled_to = window
@@ -77,7 +62,7 @@ test "distinct entries come back once each, despite stale, short and empty polls
 
 test "the same polls leave false gaps and repeats with no look-back" {
   var rng = random.new(1)
-  stitched = stitch_polls(faulty_polls(edit rng, 100), Options { min_overlap: 3 })
+  stitched = stitch_distinct(faulty_polls(edit rng, 100), Options { min_overlap: 3 })
   expect stitched.seams.has(:possible_gap)
   expect stitched.items().size > Set.of(stitched.items().list()).size
 }
