@@ -8,6 +8,40 @@ fn check(is_right: Bool, name: Str, started: MonotonicTime) {
   Console.print("{name}: {Clock.monotonic() - started}")
 }
 
+fn check_in_time(is_right: Bool, name: Str, started: MonotonicTime) {
+  check(is_right, name, started)
+  if Clock.monotonic() - started > 5s { panic("too slow for {name}") }
+}
+
+// Only a task that has a memory limit gets an exact count.
+fn memory_left() -> Int {
+  runtime.read(:memory_left) else panic("memory isn't counted")
+}
+
+// Stands in for a caller's store, which has to get each number from 0 in turn.
+fn store(numbers: [Int], edit next: Int) {
+  for number in numbers {
+    if number != next { panic("{number} came out in place of {next}") }
+    next += 1
+  }
+}
+
+// Adds these polls of fifty numbers, five new in each, and takes this many items after each.
+fn add_polls(edit stitched: Stitched<Int>, from: Size, to: Size, count: Size, edit next: Int) {
+  for poll in from..to {
+    stitched.add(List.filled_by(50, i => 5 * poll + i), (a, b) => a == b)
+    if count > 0 { store(stitched.take_oldest(count), edit next) }
+  }
+}
+
+fn poll_without_taking(polls: Size) -> Stitched<Int> {
+  var stitched = Stitched<Int>.new(Options { min_overlap: 2 }), next = 0
+  add_polls(edit stitched, 0, polls, 0, edit next)
+  stitched
+}
+
+// Joining and adding.
+
 // Stitches windows of the numbers from 0, each of which starts `step` after the one before.
 fn stitch_windows(name: Str, count: Size, window: Size, step: Size) {
   batches = List.filled_by(count, batch => List.filled_by(window, i => batch * step + i))
@@ -44,6 +78,8 @@ fn stitch_repeats(name: Str, size: Size) {
   check(stitched.seams == [:ambiguous(List.filled_by(size, i => Size(i + 1)))], name, started)
 }
 
+// Looking back.
+
 // Follows each window with a stale one and an empty one. The list grows long, and a seam's time
 // mustn't grow with it.
 fn look_back_over_windows(name: Str, count: Size, window: Size, step: Size) {
@@ -70,14 +106,17 @@ fn look_back_over_windows(name: Str, count: Size, window: Size, step: Size) {
   check(stitched.items().list() == feed, "{name}, added", restarted)
 }
 
-// Setting a batch aside mustn't copy the lead.
-fn set_aside_after_long_lead(name: Str, size: Size, count: Size) {
+// Setting a batch aside mustn't copy the lead or the list, even once some items have been taken.
+fn set_aside_after_long_lead(name: Str, size: Size, taken: Size, count: Size) {
   started = Clock.monotonic()
-  var stitched = Stitched<Int>.new(Options { min_overlap: 2, look_back: 10 })
+  var stitched = Stitched<Int>.new(Options { min_overlap: 2, look_back: 10 }), next = 0
   stitched.add(List.filled_by(size, i => i), (a, b) => a == b)
+  store(stitched.take_oldest(taken), edit next)
   for _ in 0..count { stitched.add([size - 5, size - 4], (a, b) => a == b) }
   check(
-    stitched.items().size == size and stitched.seams.all(seam => seam == :stale(5)),
+    next == taken
+      and stitched.items().size == size - taken
+      and stitched.seams.all(seam => seam == :stale(5)),
     name,
     started,
   )
@@ -92,15 +131,13 @@ fn look_back_over_repeats(name: Str, size: Size, window: Size) {
   check(stitched.seams == [:ambiguous(List.filled_by(size, i => Size(i + 1)))], name, started)
 }
 
-// Polls windows of fifty numbers, five new in each, and takes five after each poll but the first.
+// Taking the oldest items.
+
+// Takes five items after each poll but the first, so that the list stays at fifty.
 fn take_behind_polls(name: Str) {
   started = Clock.monotonic()
-  var stitched = Stitched<Int>.new(Options { min_overlap: 2 }), next = 0
-  for poll in 0..1_000_000 {
-    stitched.add(List.filled_by(50, i => 5 * poll + i), (a, b) => a == b)
-    if poll > 0 { store(stitched.take_oldest(5), edit next) }
-  }
-
+  var stitched = poll_without_taking(1), next = 0
+  add_polls(edit stitched, 1, 1_000_000, 5, edit next)
   check(
     next == 4_999_995
       and stitched.taken == next
@@ -127,37 +164,8 @@ fn take_everything(name: Str, count: Size) {
   check(stitched.items().list() == [next] and next == 5 * (count - 2) + 49, name, started)
 }
 
-// Once part of a long lead has been taken, a seam mustn't copy it or what's left of the list.
-fn set_aside_after_taking(name: Str, size: Size, count: Size) {
-  started = Clock.monotonic()
-  var stitched = Stitched<Int>.new(Options { min_overlap: 2, look_back: 10 }), next = 0
-  stitched.add(List.filled_by(size, i => i), (a, b) => a == b)
-  store(stitched.take_oldest(size / 2), edit next)
-  for _ in 0..count { stitched.add([size - 5, size - 4], (a, b) => a == b) }
-  check(next == size / 2 and stitched.seams.all(seam => seam == :stale(5)), name, started)
-}
-
-// Adds these polls of fifty numbers, five new in each, and takes this many items after each.
-fn add_polls(edit stitched: Stitched<Int>, from: Size, to: Size, count: Size, edit next: Int) {
-  for poll in from..to {
-    stitched.add(List.filled_by(50, i => 5 * poll + i), (a, b) => a == b)
-    if count > 0 { store(stitched.take_oldest(count), edit next) }
-  }
-}
-
-fn backlog(polls: Size) -> Stitched<Int> {
-  var stitched = Stitched<Int>.new(Options { min_overlap: 2 }), next = 0
-  add_polls(edit stitched, 0, polls, 0, edit next)
-  stitched
-}
-
-fn check_in_time(is_right: Bool, name: Str, started: MonotonicTime) {
-  check(is_right, name, started)
-  if Clock.monotonic() - started > 5s { panic("too slow for {name}") }
-}
-
 fn take_in_pages(name: Str, polls: Size, page_size: Size) {
-  var stitched = backlog(polls), next = 0
+  var stitched = poll_without_taking(polls), next = 0
   total = 5 * polls + 45
 
   started = Clock.monotonic()
@@ -172,8 +180,8 @@ fn take_in_pages(name: Str, polls: Size, page_size: Size) {
 }
 
 // The list never gets shorter, so every take leaves 15 million items.
-fn take_behind_backlog(name: Str) {
-  var stitched = backlog(3_000_000), next = 0
+fn take_behind_long_list(name: Str) {
+  var stitched = poll_without_taking(3_000_000), next = 0
 
   started = Clock.monotonic()
   add_polls(edit stitched, 3_000_000, 4_000_000, 5, edit next)
@@ -186,16 +194,11 @@ fn take_behind_backlog(name: Str) {
   )
 }
 
-// Only a task that has a memory limit gets an exact count.
-fn memory_left() -> Int {
-  runtime.read(:memory_left) else panic("memory isn't counted")
-}
-
-// Takes all but 10,000 of a backlog's numbers, and goes on polling. Their memory has to be freed.
+// Takes all but 10,000 of a long list's numbers, and goes on polling. Their memory has to be freed.
 fn free_in_pages(name: Str) {
   started = Clock.monotonic()
   is_right = tasks.isolated(limits: tasks.Limits { memory: 1 << 30 }, () => {
-    var stitched = backlog(3_000_000), next = 0
+    var stitched = poll_without_taking(3_000_000), next = 0
     at_first = memory_left()
     for _ in 0..1499 { store(stitched.take_oldest(10_000), edit next) }
     store(stitched.take_oldest(45), edit next)
@@ -212,27 +215,19 @@ fn free_in_pages(name: Str) {
   check_in_time(is_right, name, started)
 }
 
-// Stands in for a caller's store, which has to get each number from 0 in turn.
-fn store(numbers: [Int], edit next: Int) {
-  for number in numbers {
-    if number != next { panic("{number} came out in place of {next}") }
-    next += 1
-  }
-}
-
 fn main() {
   stitch_windows("200,000 batches of 50", 200_000, 50, 20)
   stitch_windows("5 batches of 2,000,000", 5, 2_000_000, 500_000)
   add_windows("50,000 polls of 50 lines", 50_000, 50, 20)
   stitch_repeats("2 batches of 20,000 equal items", 20_000)
   look_back_over_windows("300,000 polls of 50, a third each stale and empty", 100_000, 50, 20)
-  set_aside_after_long_lead("200,000 stale polls after a batch of 2,000,000", 2_000_000, 200_000)
+  set_aside_after_long_lead("200,000 stale polls after a batch of 2,000,000", 2_000_000, 0, 200_000)
   look_back_over_repeats("200 equal items, looking back over 1,000,000", 1_000_000, 200)
   take_behind_polls("1,000,000 polls of 50, taking 5 after each")
   take_everything("500,000 polls of 50, half of them stale, taking all after each", 500_000)
-  set_aside_after_taking("200,000 stale polls after taking half of 2,000,000", 2_000_000, 200_000)
-  take_in_pages("a backlog of 3,000,000 polls, in pages of 1,000", 3_000_000, 1000)
-  take_in_pages("a backlog of 100,000 polls, one item at a time", 100_000, 1)
-  take_behind_backlog("1,000,000 polls after a backlog of 3,000,000, taking 5 after each")
+  set_aside_after_long_lead("the same, with half of it taken", 2_000_000, 1_000_000, 200_000)
+  take_in_pages("the items of 3,000,000 polls, in pages of 1,000", 3_000_000, 1000)
+  take_in_pages("the items of 100,000 polls, one item at a time", 100_000, 1)
+  take_behind_long_list("1,000,000 polls after 3,000,000 with no take, taking 5 after each")
   free_in_pages("4,000,000 polls, taking all but 10,000 items in pages")
 }
