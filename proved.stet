@@ -221,6 +221,8 @@ pub fn join_polls(
   }
 
   stitched = join_by_equality(batches, options)
+
+  // A true overlap always matches, so the seam has to report it.
   proof true_overlaps_are_trusted(stitched, feed, starts, batches, options)
   proof trusted_overlaps_are_reported(stitched, batches, options)
   stitched

@@ -32,8 +32,6 @@ proof fn one_more_batch<T: Owned>(
     after.lead_at(batches, i) == before.lead_at(earlier, i)
       and after.start_at(i) == before.start_at(i)
       and after.end_at(batches, i) == before.end_at(earlier, i)
-  } by {
-    history_stays(before, after, batches, i)
   }
 
   prove before.knows_its_runs(earlier)
@@ -78,10 +76,6 @@ proof fn one_more_batch<T: Owned>(
       and used_overlap(seam.overlaps(), run, batches[i + 1], options, same)
         == used_overlap(seam.overlaps(), was, batches[i + 1], options, same)
   } by {
-    if i == last - 1 {
-      prove identical(before.run_at(earlier, i), before.listed()[before.newer.run_start()..])
-    }
-
     tail_is_ignored(
       seam,
       before.run_at(earlier, i),
@@ -98,25 +92,9 @@ proof fn one_more_batch<T: Owned>(
   prove after.is_laid_out_by_verdicts(batches, same)
   prove after.keeps_first_copies(batches)
   prove after.keeps_unjoined_edges(batches)
+
+  // Any item that is new came from the last batch.
   prove after.holds_only_captured_items(batches)
-}
-
-// One more batch changes no earlier seam's lead or run.
-proof fn history_stays<T: Owned>(
-  before: Stitched<T>,
-  after: Stitched<T>,
-  batches: [List<T>],
-  i: Size,
-) {
-  require before.options == after.options, before.positions.size == batches.size - 1
-  require before.positions.is_prefix_of(after.positions), before.seams.is_prefix_of(after.seams)
-  require i < batches.size - 1
-  decreases i
-
-  claim after.lead_at(batches, i) == before.lead_at(batches[..batches.size - 1], i)
-  claim after.start_at(i) == before.start_at(i)
-
-  if i > 0 { history_stays(before, after, batches, i - 1) }
 }
 
 // A batch that has an overlap lies within its run, and one that's set aside fits there.
